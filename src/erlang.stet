@@ -1,0 +1,49 @@
+// The Erlang C queueing formula. Calls arrive at random, wait in one queue and never hang up.
+
+// The calls of one half hour, and how soon they should be answered.
+pub data Queue { calls: F64, handle_seconds: Int, within_seconds: Int }
+  where calls >= 0.0, handle_seconds >= 1, within_seconds >= 0
+
+// The average number of calls in progress, in erlangs.
+fn Queue.load(self) -> F64 { @calls * F64(@handle_seconds) / 1800.0 }
+
+// One step of the Erlang B recurrence, which avoids the factorials that would overflow a float.
+fn Queue.next_blocking(self, people: Int, previous: F64) -> F64 {
+  offered = @load() * previous
+  offered / (F64(people) + offered)
+}
+
+// The share of calls that are answered in time, given Erlang B's value for this many people.
+fn Queue.service(self, people: Int, blocking: F64) -> F64 {
+  if @calls == 0.0 { return 1.0 }
+  load = @load()
+  headroom = F64(people) - load
+  if headroom <= 0.0 { return 0.0 }  // The queue grows without end.
+
+  waiting = F64(people) * blocking / (headroom + load * blocking)
+  1.0 - waiting * (-headroom * F64(@within_seconds) / F64(@handle_seconds)).exp()
+}
+
+// The share of calls that are answered in time, for each number of people from 0 to `most_people`.
+pub fn Queue.service_levels(self, most_people: Size) -> List<F64> {
+  var blocking = 1.0, levels: List<F64> = [@service(0, 1.0)]
+  for people in 1..=most_people {
+    blocking = @next_blocking(people, blocking)
+    levels.push(@service(people, blocking))
+  }
+
+  levels
+}
+
+// The fewest people who answer at least the share `target` of the calls in time.
+pub fn Queue.people_needed(self, target: F64) -> Size {
+  require target < 1.0
+
+  var blocking = 1.0, people = 0
+  while @service(people, blocking) < target {
+    people += 1
+    blocking = @next_blocking(people, blocking)
+  }
+
+  people
+}
