@@ -1,0 +1,82 @@
+// Reads the CSV file of calls and tickets by half hour.
+import csv
+import ./clock { Minutes, day_minutes, period_minutes }
+
+// Calls may have a fraction, since a forecast is often an average of past weeks.
+pub type Calls = F64 where 0.0 <= it <= 10_000.0, "must be 0 to 10000"
+pub type Arrivals = Int where 0 <= it <= 1_000_000
+
+// One half hour.
+pub data Period { calls: Calls, tickets: Arrivals }
+
+// The half hours that the desk is open, with no gaps. They may run past midnight.
+pub data Day { name: Text, opens: Minutes, periods: List<Period> }
+  where 1 <= periods.size <= day_minutes / period_minutes
+
+pub fn Day.minutes(self) -> Minutes { @periods.size * period_minutes }
+
+// What the clock shows this many minutes after the desk opens.
+pub fn Day.time(self, minute: Int) -> Text { clock.time_text(@opens + minute) }
+
+pub data Invalid { message: Text }
+
+data Row { day: Text = "", time: Text, calls: Calls, tickets: Arrivals }
+Row is csv.Csv
+
+pub fn parse(text: Str) -> List<Day> {
+  var days = List<Day>(), names = Set<Text>()
+  for (line, row) in read_rows(text) {
+    time = half_hour(row.time)
+      else fail Invalid { message: "line {line}: time must be a half hour, like 09:00 or 14:30" }
+    period = Period { calls: row.calls, tickets: row.tickets }
+    if edit days.last() is some(day) and day.name == row.day {
+      day.add(time, period, line)
+    } else if names.has(row.day) {
+      fail Invalid { message: "line {line}: this day came earlier, so keep its rows together" }
+    } else {
+      names.add(row.day)
+      days.push(Day { name: row.day, opens: time, periods: [period] })
+    }
+  }
+
+  if days.is_empty() { fail Invalid { message: "there are no half hours to plan" } }
+  days
+}
+
+// Returns each row with its line number.
+fn read_rows(text: Str) -> List<(Int, Row)> {
+  var rows = List<(Int, Row)>()
+  {
+    var reader = csv.named_reader(text, csv.guess_separator(text))
+    reader.rename_columns(name => name.trim().lower_ascii())
+    options = csv.RecordOptions { allow_missing: ["day"], trim_cells: true }
+    while reader.next() {
+      if reader.row.all(cell => cell.is_blank()) { continue }
+      rows.push((reader.line, reader.decode<Row>(options)))
+    }
+  } catch e {
+    fail Invalid { message: "{e}" }
+  }
+
+  rows
+}
+
+fn half_hour(text: Str) -> Minutes? {
+  time = try clock.parse(text)
+  if time < day_minutes and time % period_minutes == 0 { time } else { none }
+}
+
+// A missing row is refused, since treating it as a quiet half hour would hide a shortage.
+fn Day.add(edit self, time: Minutes, period: Period, line: Int) {
+  if @minutes() == day_minutes {
+    fail Invalid { message: "line {line}: a day is over 24 hours, so name each in a day column" }
+  }
+
+  if time != (@opens + @minutes()) % day_minutes {
+    fail Invalid {
+      message: "line {line}: expected {@time(@minutes())}, as a day has a row for each half hour",
+    }
+  }
+
+  @periods.push(period)
+}

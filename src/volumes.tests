@@ -1,0 +1,65 @@
+fn refusal(text: Str) -> Text {
+  _ = parse(text) catch e { return e.message }
+  "accepted"
+}
+
+fn row_refusal(rows: Str) -> Text { refusal("time,calls,tickets\n{rows}") }
+
+test "a file with no day column is one day" {
+  expect parse("time,calls,tickets\n9:00,12.5,3\n09:30,0,0\n") == [
+    Day {
+      name: "",
+      opens: 540,
+      periods: [Period { calls: 12.5, tickets: 3 }, Period { calls: 0.0, tickets: 0 }],
+    },
+  ]
+}
+
+test "each day has its own hours, which may pass midnight" {
+  days = parse("day,time,calls,tickets\nFri,23:30,1,0\nFri,00:00,1,0\nSat,10:00,1,0\n")
+  expect days.map(day => "{day.name} {day.time(0)}-{day.time(day.minutes())}")
+    == ["Fri 23:30-00:30", "Sat 10:00-10:30"]
+}
+
+test "a spreadsheet's export is read as it is" {
+  expect parse("\u{feff}Tickets; Time ;Note;Calls\r\n3; 09:00 ;busy;12.5\r\n;;;\r\n")
+    == parse("time,calls,tickets\n09:00,12.5,3")
+}
+
+test "a decimal comma is refused, since it can't be told from a thousands separator" {
+  expect refusal("time;calls;tickets\n09:00;1,500;3") == "calls: must be a number, on line 2"
+}
+
+test "a half hour that's missing, repeated or out of order is refused" {
+  expect row_refusal("09:00,1,1\n{each("10:00", "09:00", "08:30")},1,1")
+    == "line 3: expected 09:30, as a day has a row for each half hour"
+}
+
+test "a time has to be a half hour" {
+  expect row_refusal("{each("09:15", "24:00", "nine")},1,1")
+    == "line 2: time must be a half hour, like 09:00 or 14:30"
+}
+
+test "a bad number is refused, with its line and column" {
+  calls = row_refusal("09:00,{each("-1", "10001", "NaN", "inf", "many", "")},1")
+  expect calls.contains("line 2") and calls.contains("calls")
+  tickets = row_refusal("09:00,1,{each("-1", "1.5", "1000001", "")}")
+  expect tickets.contains("line 2") and tickets.contains("tickets")
+}
+
+test "a day is at most 24 hours" {
+  rows = List.filled_by(49, period => "{clock.time_text(period * 30)},1,1")
+  expect row_refusal(rows[..48].join("\n")) == "accepted"
+  expect row_refusal(rows.join("\n"))
+    == "line 50: a day is over 24 hours, so name each in a day column"
+}
+
+test "a day's rows have to be together" {
+  expect refusal("day,time,calls,tickets\nMon,09:00,1,1\nTue,09:00,1,1\nMon,09:30,1,1")
+    == "line 4: this day came earlier, so keep its rows together"
+}
+
+test "a file needs its columns and a row" {
+  expect refusal(each("", "time,calls,tickets\n")) == "there are no half hours to plan"
+  expect refusal("time,calls\n09:00,1").contains("tickets")
+}
