@@ -1,0 +1,56 @@
+const example: [u8] = embed "../examples/desk.json"
+
+fn example_text() -> Text { example.utf8_lossy() }
+
+// Why the example is refused once `old_text` is replaced in it.
+fn refusal(old_text: Str, new_text: Str) -> Text {
+  _ = parse(example_text().replace(old_text, new_text)) catch e { return "{e}" }
+  "accepted"
+}
+
+test "the example is read" {
+  desk = parse(example_text())
+  expect desk.shifts.map(rule => rule.length.minutes) == [480, 240]
+  expect desk.shifts[0].breaks[1] == BreakRule {
+    minutes: 30,
+    earliest_start: Hours { minutes: 210 },
+    latest_start: Hours { minutes: 270 },
+  }
+
+  expect desk.people_needed(Period { calls: 50.0, tickets: 0 }) == 14
+}
+
+test "a misspelled name is refused" {
+  expect refusal("breaks", "brakes").contains("line 9: the name at column 7 isn't allowed")
+}
+
+test "a target that no number of people could meet is refused" {
+  expect refusal(": 80", each(": 100", ": 0")).contains("must be above 0 and below 100")
+}
+
+test "a target just short of 100% can be met" {
+  desk = parse(example_text().replace(": 80", ": 99.99999999999999"))
+  expect desk.people_needed(Period { calls: 50.0, tickets: 0 }) < 60
+}
+
+test "a handling time can't be zero" {
+  expect refusal(each(": 360", ": 720"), ": 0").contains("handle_seconds")
+}
+
+test "a length has to be hours and minutes, and fill a half hour" {
+  expect refusal("8:00", "8h").contains("like 7:30")
+  expect refusal("8:00", "0:29").contains("at least 0:30")
+}
+
+test "a break has to fit in its shift" {
+  expect refusal("6:45", "7:44") == "accepted"
+  expect refusal("6:45", "7:45").contains("leave work before and after")
+  expect refusal("1:30", "0:00").contains("leave work before and after")
+  expect refusal("6:45", "5:45").contains("earliest_start is after latest_start")
+}
+
+test "windows may overlap, if the breaks can still be taken in order" {
+  lunch = `"3:30", "latest_start": "4:30"`
+  expect refusal(lunch, `"1:00", "latest_start": "1:45"`) == "accepted"
+  expect refusal(lunch, `"1:00", "latest_start": "1:44"`).contains("in this order")
+}
