@@ -1,0 +1,51 @@
+// A shift, and what makes one permitted. Times are minutes since the desk opened.
+import ./desk { BreakRule, ShiftRule }
+
+// The time from `start` up to, but not including, `end`.
+pub data Span { start: Int, end: Int }
+
+pub fn Span.covers(self, time: Int) -> Bool { @start <= time < @end }
+
+pub fn Span.length(self) -> Int { @end - @start }
+
+// `rule` is a position in the desk's list of permitted shifts.
+pub data Shift { rule: Size, span: Span, breaks: List<Span> }
+
+pub spec fn is_permitted(shift: Shift, rules: [ShiftRule], open_minutes: Int) -> Bool {
+  shift.rule < rules.size
+    and 0 <= shift.span.start
+    and shift.span.end <= open_minutes
+    and shift.span.end - shift.span.start == rules[shift.rule].length.minutes
+    and has_its_breaks(shift, rules[shift.rule].breaks)
+}
+
+spec fn has_its_breaks(shift: Shift, rules: [BreakRule]) -> Bool {
+  shift.breaks.size == rules.size and every i in 0..rules.size {
+    shift.breaks[i].end - shift.breaks[i].start == rules[i].minutes
+      and shift.breaks[i].start - shift.span.start >= rules[i].earliest_start.minutes
+      and shift.breaks[i].start - shift.span.start <= rules[i].latest_start.minutes
+      and shift.breaks[i].end <= shift.span.end
+      and (i == 0 or shift.breaks[i - 1].end <= shift.breaks[i].start)
+  }
+}
+
+// Checks a shift that the search has proposed, so that the search itself needs no proof.
+pub fn Shift.follows(self, rules: [ShiftRule], open_minutes: Int) -> Bool {
+  claim result == is_permitted(self, rules, open_minutes)
+
+  rule = rules.get(@rule) else return false
+  if @span.start < 0 or @span.end > open_minutes { return false }
+  if @span.length() != rule.length.minutes or @breaks.size != rule.breaks.size { return false }
+  for i, required in rule.breaks {
+    taken = @breaks[i]
+    offset = taken.start - @span.start
+    if offset < required.earliest_start.minutes or offset > required.latest_start.minutes {
+      return false
+    }
+
+    if taken.length() != required.minutes or taken.end > @span.end { return false }
+    if i > 0 and taken.start < @breaks[i - 1].end { return false }
+  }
+
+  true
+}
