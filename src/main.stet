@@ -3,6 +3,7 @@ import cli
 import io
 import system
 import ./desk
+import ./plan
 import ./report
 import ./volumes
 
@@ -21,7 +22,8 @@ fn read(file: cli.File) -> Text {
   io.read_text(file.path()) catch e { fail Failure.bad_input("{e.unquoted()}") }
 }
 
-fn run(options: Options) {
+// Returns whether every day's plan meets its targets.
+fn run(options: Options) -> Bool {
   volumes_text = read(options.volumes)
   desk_text = read(options.desk)
   days = volumes.parse(volumes_text) catch e {
@@ -29,11 +31,19 @@ fn run(options: Options) {
   }
 
   settings = desk.parse(desk_text) catch e { fail Failure.bad_input("{options.desk.text()}: {e}") }
+  var meets_targets = true
   io.with_stdout(print => {
-    for day in days { print(report.needs(settings, day)) }
+    for index, day in days {
+      planned = plan.plan_day(settings, day)
+      if not planned.meets_targets() { meets_targets = false }
+      if index > 0 { print("\n") }
+      print(report.describe(planned))
+    }
   }) catch e {
     fail Failure.lost_output("the report is incomplete: {e.text()}")
   }
+
+  meets_targets
 }
 
 fn report_error(exit_code: u8, message: Str) -> u8 {
@@ -42,12 +52,12 @@ fn report_error(exit_code: u8, message: Str) -> u8 {
 
 fn main() -> u8 {
   options = cli.read<Options>("shift-shapes") catch e { return cli.report(e) }
-  run(options) catch failure {
+  meets_targets = run(options) catch failure {
     return match failure {
       :bad_input(message) => report_error(2, message)
       :lost_output(message) => report_error(3, message)
     }
   }
 
-  0
+  if meets_targets { 0 } else { 1 }
 }

@@ -15,9 +15,22 @@ fn refused(message: Str) -> CommandResult {
   CommandResult { exit_code: 2, stderr: "shift-shapes: {message}\n" }
 }
 
+const small_report: [u8] = embed "../test/small_report.txt"
+
 test "the whole report" with scenarios {
   with_tool(() => {
-    expect run_command("day desk").stdout == "Time   Need\n09:00     4\n09:30     2\n10:00     3\n"
+    expect run_command("day desk") == CommandResult { stdout: small_report.utf8_lossy() }
+  })
+}
+
+test "a day that no shift fits is shown as understaffed, and exits with 1" with scenarios {
+  with_tool(() => {
+    write_file("short", "day,time,calls,tickets\nSat\u{1b},23:30,5,0\nSat\u{1b},00:00,5,0")
+    run = run_command("short desk")
+    expect run.exit_code == 1
+    expect run.stdout.starts_with("== Sat\u{fffd}, 23:30-00:30 ==\nShifts: 0,")
+    expect run.stdout.contains("Understaffed: 60 minutes\n")
+    expect run.stdout.contains("Short\n23:30-00:30     2       0      2\n")
   })
 }
 

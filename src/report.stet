@@ -1,13 +1,59 @@
 // Writes the report that the manager reads.
-import unicode
-import ./desk { Desk }
-import ./volumes { Day }
+import printf
+import unicode { format_table }
+import ./clock { length_text }
+import ./plan { Plan }
+import ./shifts { Span }
 
-pub fn needs(desk: Desk, day: Day) -> Text {
-  var rows: List<List<Text>> = [["Time", "Need"]]
-  for index, period in day.periods {
-    rows.push([day.time(index * 30), "{desk.people_needed(period)}"])
+pub fn describe(plan: Plan) -> Text {
+  sections = [summary(plan), patterns(plan), timetable(plan), understaffed(plan)]
+  sections.filter(section => not section.is_empty()).join("\n")
+}
+
+fn times(plan: Plan, span: Span) -> Text { "{plan.day.time(span.start)}-{plan.day.time(span.end)}" }
+
+fn list_of_times(plan: Plan, spans: [Span]) -> Text {
+  if spans.is_empty() { "-" } else { spans.map(span => times(plan, span)).join(" ") }
+}
+
+fn summary(plan: Plan) -> Text {
+  name = if plan.day.name.is_empty() { "Plan" } else { printf.replace_control_chars(plan.day.name) }
+  scheduled = length_text(plan.duties.sum(duty => duty.shift.span.length()))
+  short = plan.shortfalls.sum(shortfall => shortfall.span.length())
+  """
+    == {name}, {times(plan, Span { start: 0, end: plan.minutes.size })} ==
+    Shifts: {plan.duties.size}, for {scheduled} hours in all
+    Understaffed: {if short == 0 { "never" } else { short.with_noun("minute", "minutes") }}
+
+    """
+}
+
+fn patterns(plan: Plan) -> Text {
+  if plan.duties.is_empty() { return "" }
+  var rows: List<List<Text>> = [["Hours", "Length", "People"]]
+  for span, duties in plan.duties.group_by(duty => duty.shift.span) {
+    rows.push([times(plan, span), length_text(span.length()), "{duties.size}"])
   }
 
-  unicode.format_table(rows, [:left, :right])
+  "Shift patterns\n" + format_table(rows, [:left, :right, :right])
+}
+
+fn timetable(plan: Plan) -> Text {
+  if plan.duties.is_empty() { return "" }
+  var rows: List<List<Text>> = [["Shift", "Hours", "Breaks"]]
+  for index, duty in plan.duties {
+    rows.push(["{index + 1}", times(plan, duty.shift.span), list_of_times(plan, duty.shift.breaks)])
+  }
+
+  "Each shift\n" + format_table(rows, [:right])
+}
+
+fn understaffed(plan: Plan) -> Text {
+  if plan.shortfalls.is_empty() { return "" }
+  var rows: List<List<Text>> = [["Time", "Need", "Phones", "Short"]]
+  for each in plan.shortfalls {
+    rows.push([times(plan, each.span), "{each.need}", "{each.phones}", "{each.need - each.phones}"])
+  }
+
+  "Understaffed periods\n" + format_table(rows, [:left, :right, :right, :right])
 }

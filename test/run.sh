@@ -21,7 +21,7 @@ expect_text() {
 examples=$(dirname "$0")/../examples
 
 expect_exit 0 "$PROGRAM" "$examples/monday.csv" "$examples/desk.json"
-expect_text out '10:00    12'
+expect_text out 'Understaffed: never'
 
 expect_exit 2 "$PROGRAM" missing "$examples/desk.json"
 expect_text err 'no such file or folder'
