@@ -37,7 +37,7 @@ fn run(options: Options) -> Bool {
       planned = plan.plan_day(settings, day)
       if not planned.meets_targets() { meets_targets = false }
       if index > 0 { print("\n") }
-      print(report.describe(planned))
+      print(report.describe(settings, planned))
     }
   }) catch e {
     fail Failure.lost_output("the report is incomplete: {e.text()}")

@@ -3,6 +3,7 @@ import ./clock { period_minutes }
 import ./coverage { Duty, Headcount, Shortfall, is_counted, is_real, misses_no_shortage }
 import ./desk { Desk }
 import ./search { Demand }
+import ./service { Service }
 import ./shifts { is_permitted }
 import ./volumes { Day }
 
@@ -11,9 +12,12 @@ pub data Plan {
   duties: List<Duty>,
   minutes: List<Headcount>,  // One for each minute that the desk is open.
   shortfalls: List<Shortfall>,
+  service: Service,
 }
 
 pub fn Plan.meets_targets(self) -> Bool { @shortfalls.is_empty() }
+
+pub fn Plan.late_calls(self) -> F64 { @service.late_calls(@minutes.map(each => each.phones)) }
 
 pub fn plan_day(desk: Desk, day: Day) -> Plan {
   claim result.minutes.size == day.periods.size * period_minutes
@@ -26,5 +30,6 @@ pub fn plan_day(desk: Desk, day: Day) -> Plan {
   shifts = search.choose_shifts(desk.shifts, Demand { need })
   duties = shifts.map(shift => Duty { shift, ticket_work: [] })
   minutes = coverage.count(duties, need)
-  Plan { day, duties, shortfalls: coverage.shortfalls(minutes), minutes }
+  service = Service(desk, day, duties.size)
+  Plan { day, duties, shortfalls: coverage.shortfalls(minutes), minutes, service }
 }

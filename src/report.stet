@@ -1,12 +1,21 @@
 // Writes the report that the manager reads.
 import printf
 import unicode { format_table }
+import ./chart
 import ./clock { length_text }
+import ./desk { Desk }
 import ./plan { Plan }
+import ./service { percent }
 import ./shifts { Span }
 
-pub fn describe(plan: Plan) -> Text {
-  sections = [summary(plan), patterns(plan), timetable(plan), understaffed(plan)]
+pub fn describe(desk: Desk, plan: Plan) -> Text {
+  sections = [
+    summary(desk, plan),
+    patterns(plan),
+    timetable(plan),
+    chart.draw(plan),
+    understaffed(plan),
+  ]
   sections.filter(section => not section.is_empty()).join("\n")
 }
 
@@ -16,16 +25,23 @@ fn list_of_times(plan: Plan, spans: [Span]) -> Text {
   if spans.is_empty() { "-" } else { spans.map(span => times(plan, span)).join(" ") }
 }
 
-fn summary(plan: Plan) -> Text {
+fn summary(desk: Desk, plan: Plan) -> Text {
   name = if plan.day.name.is_empty() { "Plan" } else { printf.replace_control_chars(plan.day.name) }
   scheduled = length_text(plan.duties.sum(duty => duty.shift.span.length()))
   short = plan.shortfalls.sum(shortfall => shortfall.span.length())
   """
     == {name}, {times(plan, Span { start: 0, end: plan.minutes.size })} ==
     Shifts: {plan.duties.size}, for {scheduled} hours in all
+    Service: {service_summary(desk, plan)}
     Understaffed: {if short == 0 { "never" } else { short.with_noun("minute", "minutes") }}
 
     """
+}
+
+fn service_summary(desk: Desk, plan: Plan) -> Text {
+  share = plan.service.overall(plan.late_calls()) else return "no calls are expected"
+  "{percent(share)} of calls answered within {desk.answer_within_seconds} s"
+    + " (target {desk.answer_percent}%)"
 }
 
 fn patterns(plan: Plan) -> Text {

@@ -1,6 +1,7 @@
 // Inputs that several modules' tests share.
-import ./desk { BreakRule, Hours, ShiftRule }
+import ./desk { BreakRule, Desk, Hours, ShiftRule }
 import ./shifts { Shift, Span }
+import ./volumes { Day, Period }
 
 // Each break is its length, its earliest start and its latest start.
 pub fn rule(length: Int, breaks: [(Int, Int, Int)]) -> ShiftRule {
@@ -36,3 +37,20 @@ pub fn Kind.rule(self) -> ShiftRule {
 }
 
 pub type Kinds = List<Kind> where 1 <= it.size <= 3
+
+// Calls take 3 minutes and tickets take 10. The target is 80% in 20 seconds.
+pub fn desk_with(rules: [ShiftRule]) -> Desk {
+  Desk {
+    call_handle_seconds: 180,
+    ticket_handle_seconds: 600,
+    answer_percent: 80.0,
+    answer_within_seconds: 20,
+    shifts: rules,
+  }
+}
+
+// A day that opens at 09:00, with the calls and tickets of each half hour.
+pub fn day_with(volumes: [(Int, Int)]) -> Day {
+  periods = volumes.map(((calls, tickets)) => Period { calls: F64(calls), tickets })
+  Day { name: "", opens: 540, periods }
+}
