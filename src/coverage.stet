@@ -37,6 +37,9 @@ pub data Headcount { need: Size, phones: Size, tickets: Size, breaks: Size }
 
 pub fn Headcount.short(self) -> Size { max(@need - @phones, 0) }
 
+// The people who are working and whom the phones don't need.
+pub fn Headcount.spare(self) -> Size { max(@phones + @tickets - @need, 0) }
+
 pub spec fn is_counted(headcount: Headcount, duties: [Duty], minute: Int) -> Bool {
   headcount.phones == duties.count(duty => is_on_phones(duty, minute))
     and headcount.tickets == duties.count(duty => is_on_tickets(duty, minute))

@@ -11,6 +11,13 @@ pub fn Span.length(self) -> Int { @end - @start }
 // `rule` is a position in the desk's list of permitted shifts.
 pub data Shift { rule: Size, span: Span, breaks: List<Span> }
 
+// When the next break or the end of the shift comes. It's none unless the person is working now.
+pub fn Shift.works_until(self, time: Int) -> Int? {
+  if not @span.covers(time) { return none }
+  next = @breaks.first_where(span => time < span.end) else return @span.end
+  if next.covers(time) { none } else { next.start }
+}
+
 pub spec fn is_permitted(shift: Shift, rules: [ShiftRule], open_minutes: Int) -> Bool {
   shift.rule < rules.size
     and 0 <= shift.span.start
