@@ -2,6 +2,7 @@
 import cli
 import io
 import system
+import ./backlog { Backlog }
 import ./desk
 import ./plan
 import ./report
@@ -9,9 +10,12 @@ import ./volumes
 
 // Plans help desk shifts and breaks from call and ticket volumes.
 data Options {
-  volumes: cli.File,  // a CSV file with the columns time, calls, tickets and, optionally, day
-  desk: cli.File,     // a JSON file of handling times, the answer target and permitted shifts
+  volumes: cli.File,     // a CSV file with the columns time, calls, tickets and, optionally, day
+  desk: cli.File,        // a JSON file of handling times, the answer target and permitted shifts
+  backlog: Tickets = 0,  // tickets that are waiting at the start
 }
+
+type Tickets = Int where 0 <= it <= 1_000_000_000
 
 Options is cli.Cli { volumes as "VOLUMES", desk as "DESK" }
 
@@ -31,10 +35,11 @@ fn run(options: Options) -> Bool {
   }
 
   settings = desk.parse(desk_text) catch e { fail Failure.bad_input("{options.desk.text()}: {e}") }
-  var meets_targets = true
+  var meets_targets = true, waiting = Backlog(options.backlog, settings.ticket_handle_seconds)
   io.with_stdout(print => {
     for index, day in days {
-      planned = plan.plan_day(settings, day)
+      planned = plan.plan_day(settings, day, waiting)
+      waiting = planned.ledger.closing
       if not planned.meets_targets() { meets_targets = false }
       if index > 0 { print("\n") }
       print(report.describe(settings, planned))

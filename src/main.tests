@@ -34,6 +34,17 @@ test "a day that no shift fits is shown as understaffed, and exits with 1" with 
   })
 }
 
+test "the backlog starts at --backlog, and is carried from day to day" with scenarios {
+  with_tool(() => {
+    write_file("week", "day,time,calls,tickets\nMon,09:00,0,3\nTue,09:00,0,4")
+    lines = run_command("week desk --backlog 10").stdout.lines().map(line => "{line}")
+    expect lines.filter(line => line.starts_with("Tickets:")) == [
+      "Tickets: 10 waiting + 3 arrived - 0 completed = 13 carried forward",
+      "Tickets: 13 waiting + 4 arrived - 0 completed = 17 carried forward",
+    ]
+  })
+}
+
 test "bad input is refused with its file's name, and nothing is planned" with scenarios {
   with_tool(() => {
     expect run_command("nowhere desk") == refused("nowhere: no such file or folder")

@@ -1,10 +1,12 @@
 // Puts the steps together, from a day's volumes to its plan.
+import ./backlog { Backlog, Ledger, adds_up }
 import ./clock { period_minutes }
 import ./coverage { Duty, Headcount, Shortfall, is_counted, is_real, misses_no_shortage }
 import ./desk { Desk }
 import ./search { Demand }
 import ./service { Service }
 import ./shifts { is_permitted }
+import ./ticket_work
 import ./volumes { Day }
 
 pub data Plan {
@@ -13,23 +15,47 @@ pub data Plan {
   minutes: List<Headcount>,  // One for each minute that the desk is open.
   shortfalls: List<Shortfall>,
   service: Service,
+  opening: Backlog,
+  ledger: Ledger,
 }
 
 pub fn Plan.meets_targets(self) -> Bool { @shortfalls.is_empty() }
 
 pub fn Plan.late_calls(self) -> F64 { @service.late_calls(@minutes.map(each => each.phones)) }
 
-pub fn plan_day(desk: Desk, day: Day) -> Plan {
+pub fn plan_day(desk: Desk, day: Day, opening: Backlog) -> Plan {
   claim result.minutes.size == day.periods.size * period_minutes
   claim every duty in result.duties { is_permitted(duty.shift, desk.shifts, result.minutes.size) }
   claim every minute, headcount in result.minutes { is_counted(headcount, result.duties, minute) }
+  claim every each in result.minutes { each.tickets == 0 or each.phones >= each.need }
   claim misses_no_shortage(result.shortfalls, result.minutes)
   claim every shortfall in result.shortfalls { is_real(shortfall, result.minutes) }
+  claim result.ledger.entries.size == day.periods.size
+  claim every i, entry in result.ledger.entries { entry.arrived == day.periods[i].tickets }
+  claim adds_up(result.ledger.entries, opening.tickets, result.ledger.closing.tickets)
+  claim result.ledger.entries.sum(entry => entry.completed) * opening.handle_seconds
+    <= opening.started_seconds + result.minutes.sum(each => each.tickets) * 60
 
   need = day.periods.map(period => desk.people_needed(period))
+  arrivals = day.arrivals()
   shifts = search.choose_shifts(desk.shifts, Demand { need })
-  duties = shifts.map(shift => Duty { shift, ticket_work: [] })
+  before_tickets = coverage.count(shifts.map(shift => Duty { shift, ticket_work: [] }), need)
+  spare = before_tickets.map(each => each.spare())
+  duties = ticket_work.assign(shifts, ticket_work.people_by_minute(spare, arrivals, opening))
+
+  // Everything that's reported is counted afresh from the duties that are printed.
   minutes = coverage.count(duties, need)
-  service = Service(desk, day, duties.size)
-  Plan { day, duties, shortfalls: coverage.shortfalls(minutes), minutes, service }
+  if minutes.any(each => each.tickets > 0 and each.phones < each.need) {
+    panic("ticket work took someone whom the phones need")
+  }
+
+  Plan {
+    day,
+    duties,
+    shortfalls: coverage.shortfalls(minutes),
+    service: Service(desk, day, duties.size),
+    opening,
+    ledger: opening.ledger(ticket_work.flows(minutes, arrivals)),
+    minutes,
+  }
 }

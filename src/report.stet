@@ -2,7 +2,7 @@
 import printf
 import unicode { format_table }
 import ./chart
-import ./clock { length_text }
+import ./clock { length_text, period_minutes }
 import ./desk { Desk }
 import ./plan { Plan }
 import ./service { percent }
@@ -15,6 +15,7 @@ pub fn describe(desk: Desk, plan: Plan) -> Text {
     timetable(plan),
     chart.draw(plan),
     understaffed(plan),
+    tickets(plan),
   ]
   sections.filter(section => not section.is_empty()).join("\n")
 }
@@ -34,6 +35,7 @@ fn summary(desk: Desk, plan: Plan) -> Text {
     Shifts: {plan.duties.size}, for {scheduled} hours in all
     Service: {service_summary(desk, plan)}
     Understaffed: {if short == 0 { "never" } else { short.with_noun("minute", "minutes") }}
+    Tickets: {ticket_summary(plan)}
 
     """
 }
@@ -42,6 +44,13 @@ fn service_summary(desk: Desk, plan: Plan) -> Text {
   share = plan.service.overall(plan.late_calls()) else return "no calls are expected"
   "{percent(share)} of calls answered within {desk.answer_within_seconds} s"
     + " (target {desk.answer_percent}%)"
+}
+
+fn ticket_summary(plan: Plan) -> Text {
+  entries = plan.ledger.entries
+  "{plan.opening.tickets} waiting + {entries.sum(entry => entry.arrived)} arrived"
+    + " - {entries.sum(entry => entry.completed)} completed"
+    + " = {plan.ledger.closing.tickets} carried forward"
 }
 
 fn patterns(plan: Plan) -> Text {
@@ -56,9 +65,14 @@ fn patterns(plan: Plan) -> Text {
 
 fn timetable(plan: Plan) -> Text {
   if plan.duties.is_empty() { return "" }
-  var rows: List<List<Text>> = [["Shift", "Hours", "Breaks"]]
+  var rows: List<List<Text>> = [["Shift", "Hours", "Breaks", "Ticket work"]]
   for index, duty in plan.duties {
-    rows.push(["{index + 1}", times(plan, duty.shift.span), list_of_times(plan, duty.shift.breaks)])
+    rows.push([
+      "{index + 1}",
+      times(plan, duty.shift.span),
+      list_of_times(plan, duty.shift.breaks),
+      list_of_times(plan, duty.ticket_work),
+    ])
   }
 
   "Each shift\n" + format_table(rows, [:right])
@@ -72,4 +86,14 @@ fn understaffed(plan: Plan) -> Text {
   }
 
   "Understaffed periods\n" + format_table(rows, [:left, :right, :right, :right])
+}
+
+fn tickets(plan: Plan) -> Text {
+  var rows: List<List<Text>> = [["Time", "Previous", "Arrived", "Completed", "Carried"]]
+  for period, entry in plan.ledger.entries {
+    counts = [entry.previous, entry.arrived, entry.completed, entry.carried]
+    rows.push([plan.day.time(period * period_minutes)] + counts.map(count => "{count}"))
+  }
+
+  "Ticket backlog\n" + format_table(rows, [:left, :right, :right, :right, :right])
 }

@@ -15,6 +15,8 @@ pub data Day { name: Text, opens: Minutes, periods: List<Period> }
 
 pub fn Day.minutes(self) -> Minutes { @periods.size * period_minutes }
 
+pub fn Day.arrivals(self) -> List<Size> { @periods.map(period => Size(period.tickets)) }
+
 // What the clock shows this many minutes after the desk opens.
 pub fn Day.time(self, minute: Int) -> Text { clock.time_text(@opens + minute) }
 
