@@ -62,6 +62,11 @@ pub fn Worth.new(slots: Size, of_slot: fn(Size) -> Int) -> Worth {
 
 fn Worth.of(self, start: Int, length: Int) -> Int { @totals[start + length] - @totals[start] }
 
+pub fn Worth.of_shift(self, shift: Shift) -> Int {
+  @of(shift.span.start, shift.span.length())
+    - shift.breaks.sum(span => @of(span.start, span.length()))
+}
+
 // Puts each break in turn where it loses the least, and returns what the shift is then worth.
 fn Shape.place_breaks(self, start: Int, worth: Worth, on_break: fn(Span)) -> Int {
   var total = worth.of(start, @length), free_from = start

@@ -3,7 +3,8 @@ import ./backlog { Backlog, Ledger, adds_up }
 import ./clock { period_minutes }
 import ./coverage { Duty, Headcount, Shortfall, is_counted, is_real, misses_no_shortage }
 import ./desk { Desk }
-import ./search { Demand }
+import ./draft { Demand }
+import ./search
 import ./service { Service }
 import ./shifts { is_permitted }
 import ./ticket_work

@@ -1,21 +1,18 @@
-// Chooses a day's shifts. It works in the grid's slots, and returns minutes.
-import ./clock { period_minutes }
+// Chooses a day's shifts, by a local search that finds good plans but can't promise the best.
+// It works in the grid's slots, and returns minutes.
+import random { Rng }
 import ./desk { ShiftRule }
-import ./grid { Grid, Offer, Worth }
-import ./shifts { Shift, Span, is_permitted }
-
-// `need` has the people who have to be on the phones in each half hour.
-pub data Demand { need: List<Size> }
-
-pub fn Demand.open_minutes(self) -> Int { @need.size * period_minutes }
+import ./draft { Cost, Demand, Draft, Problem }
+import ./grid { Offer, Worth }
+import ./shifts { Shift, is_permitted }
 
 pub fn choose_shifts(rules: [ShiftRule], demand: Demand) -> List<Shift> {
   claim every shift in result { is_permitted(shift, rules, demand.open_minutes()) }
 
   problem = Problem(rules, demand)
-  var draft = Draft(problem)
-  draft.fill(problem)
-  var chosen = draft.shifts.map(shift => problem.grid.in_minutes(shift))
+  var rng = random.new(1)  // The seed is fixed, so the same input always gives the same plan.
+  best = explore(problem, edit rng)
+  var chosen = best.shifts.map(shift => problem.grid.in_minutes(shift))
   chosen.sort_by(shift => (shift.span.start, shift.span.end, shift.breaks.map(span => span.start)))
   if not chosen.all(shift => shift.follows(rules, demand.open_minutes())) {
     panic("the search proposed a shift that isn't permitted")
@@ -24,53 +21,61 @@ pub fn choose_shifts(rules: [ShiftRule], demand: Demand) -> List<Shift> {
   chosen
 }
 
-// `need` is by slot. It's 0 where no shift could be working, so that the search doesn't chase
-// those slots. They're still reported as understaffed.
-type Problem { grid: Grid, need: List<Size> }
+// Swaps a few shifts at a time, always staying under the cost of the best plan so far. A slot
+// that's left short gains weight in each round, until covering it beats covering something else.
+fn explore(problem: Problem, edit rng: Rng) -> Draft {
+  var draft = Draft(problem), weights = List.filled(problem.grid.slots, 1)
+  fill(edit draft, problem, weights, none, edit rng)
+  var best = draft
+  for _ in 0..rounds(draft) {
+    for _ in 0..min(1 + rng.below(3), draft.shifts.size) {
+      _ = draft.remove(least_missed(draft, problem, weights, edit rng))
+    }
 
-fn Problem.new(rules: [ShiftRule], demand: Demand) -> Problem {
-  grid = Grid(rules, demand.open_minutes())
-  need = List.filled_by(grid.slots, slot => {
-    if grid.can_cover(slot) { demand.need[slot * grid.slot_minutes / period_minutes] } else { 0 }
+    fill(edit draft, problem, weights, best.cost(), edit rng)
+    if draft.score(problem) < best.score(problem) { best = draft }
+    for slot in 0..weights.size { weights[slot] += Int(draft.short(problem, slot) > 0) }
+  }
+
+  best
+}
+
+fn rounds(draft: Draft) -> Int { 1000 * min(draft.shifts.size, 40) + 10 * draft.shifts.size }
+
+// Of a few shifts drawn at random, finds the one that does least for its length.
+fn least_missed(draft: Draft, problem: Problem, weights: [Int], edit rng: Rng) -> Size {
+  worth = Worth(weights.size, slot => {
+    if draft.working[slot] <= problem.need[slot] { weights[slot] } else { 0 }
   })
 
-  Problem { grid, need }
+  drawn = List.filled_by(1 + rng.below(10), _ => rng.below(draft.shifts.size))
+  drawn.min_by(index => {
+    shift = draft.shifts[index]
+    F64(worth.of_shift(shift)) / F64(shift.span.length())
+  }) else panic("some shifts were drawn")
 }
 
-// Some shifts, with the number of people who are working in each slot.
-type Draft { shifts: List<Shift>, working: List<Int> }
-
-fn Draft.new(problem: Problem) -> Draft {
-  Draft { shifts: [], working: List.filled(problem.grid.slots, 0) }
-}
-
-fn Draft.add(edit self, take shift: Shift) {
-  @tally(shift, 1)
-  @shifts.push(shift)
-}
-
-fn Draft.tally(edit self, shift: Shift, change: Int) {
-  for slot in shift.span.start..shift.span.end { @working[slot] += change }
-  for span in shift.breaks {
-    for slot in span.start..span.end { @working[slot] -= change }
-  }
-}
-
-fn Draft.short(self, problem: Problem, slot: Size) -> Int {
-  max(problem.need[slot] - @working[slot], 0)
-}
-
-// Keeps adding the shift that's worth most for its length, until none would help.
-fn Draft.fill(edit self, problem: Problem) {
+// Adds shifts until none would help, or none would leave the cost under the budget.
+fn fill(edit draft: Draft, problem: Problem, weights: [Int], budget: Cost?, edit rng: Rng) {
   grid = problem.grid
   loop {
-    worth = Worth(grid.slots, slot => @short(problem, slot))
+    // The random part breaks ties, so that a round doesn't just put back what it took out.
+    worth = Worth(grid.slots, slot => {
+      if draft.short(problem, slot) > 0 { weights[slot] * (64 + rng.below(16)) } else { 0 }
+    })
+
     var offers = List<Offer>()
-    for rule in 0..grid.shapes.size {
+    for rule, shape in grid.shapes {
+      if budget is some(limit) and draft.cost().plus(shape) >= limit { continue }
       if grid.best_offer(rule, worth) is some(offer) { offers.push(offer) }
     }
 
-    best = offers.max_by(offer => F64(offer.worth) / F64(grid.shapes[offer.rule].length)) else break
-    @add(grid.shift(best.rule, best.start, worth))
+    // Now and then length is ignored, since one long shift may do the job of two short ones.
+    by_length = rng.chance(0.95)
+    best = offers.max_by(offer => {
+      F64(offer.worth) / if by_length { F64(grid.shapes[offer.rule].length) } else { 1.0 }
+    }) else break
+
+    draft.add(grid.shift(best.rule, best.start, worth))
   }
 }

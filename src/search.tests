@@ -1,3 +1,4 @@
+import ./grid { Grid }
 import ./samples { Kinds, rule, shift }
 
 type Need = Int where 0 <= it <= 4
@@ -26,5 +27,43 @@ test "the need is met wherever a shift could meet it" (kinds: Kinds, need: Needs
   for minute in 0..need.size * 30 {
     expect working(chosen, minute) >= need[minute / 30]
       or not grid.can_cover(minute / grid.slot_minutes)
+  }
+}
+
+// Every shift of an hour with no break, or of two hours with a break 30 to 75 minutes in.
+fn all_shifts(open_minutes: Int) -> List<Shift> {
+  var found = List<Shift>()
+  for start in 0..open_minutes by 30 {
+    if start + 60 <= open_minutes { found.push(shift(start, start + 60, [])) }
+    if start + 120 > open_minutes { continue }
+    for time in start + 30..=start + 75 by 15 {
+      found.push(shift(start, start + 120, [(time, time + 15)]))
+    }
+  }
+
+  found
+}
+
+// Tries every way to finish the plan, to see whether any takes fewer minutes and people than this.
+fn can_beat(edit chosen: List<Shift>, need: [Need], minutes: Int, people: Int) -> Bool {
+  if (chosen.sum(each => each.span.length()), chosen.size) >= (minutes, people) { return false }
+  quarters = List.filled_by(need.size * 2, quarter => quarter * 15)
+  gap = quarters.first_where(time => working(chosen, time) < need[time / 30]) else return true
+  for next in all_shifts(need.size * 30) {
+    if working([next], gap) == 0 { continue }
+    chosen.push(next)
+    if can_beat(edit chosen, need, minutes, people) { return true }
+    _ = chosen.pop()
+  }
+
+  false
+}
+
+test "on every small day, no plan has fewer hours, or as many hours and fewer people" {
+  for code in 0..3.pow(5) {
+    need = List.filled_by(5, period => Need(code / 3.pow(period) % 3))
+    chosen = choose_shifts([rule(60, []), rule(120, [(15, 30, 75)])], demand(need))
+    var none_yet = List<Shift>()
+    expect not can_beat(edit none_yet, need, chosen.sum(each => each.span.length()), chosen.size)
   }
 }
