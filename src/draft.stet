@@ -22,9 +22,10 @@ pub fn Problem.new(rules: [ShiftRule], demand: Demand) -> Problem {
   Problem { grid, need }
 }
 
-// Costs and scores are compared a field at a time, in this order, and lower is better.
+// Costs and scores are compared a field at a time, in this order, and lower is better. `crowding`
+// is lowest when breaks are spread evenly.
 pub data Cost { slots: Int, people: Int }
-pub data Score { shortage: Int, cost: Cost }
+pub data Score { shortage: Int, cost: Cost, crowding: Int }
 
 pub Cost is Ordered
 pub Score is Ordered
@@ -33,15 +34,17 @@ pub fn Cost.plus(self, shape: Shape) -> Cost {
   Cost { slots: @slots + shape.length, people: @people + 1 }
 }
 
-// Some shifts, with the number of people who are working in each slot.
+// Some shifts, with the number of people who are working or on a break in each slot.
 pub type Draft {
   pub readonly shifts: List<Shift> = [],
   pub readonly working: List<Int>,
+  pub readonly on_break: List<Int>,
   scheduled_slots: Int = 0,
 }
 
 pub fn Draft.new(problem: Problem) -> Draft {
-  Draft { working: List.filled(problem.grid.slots, 0) }
+  nobody = List.filled(problem.grid.slots, 0)
+  Draft { working: nobody, on_break: nobody }
 }
 
 pub fn Draft.add(edit self, take shift: Shift) {
@@ -60,7 +63,10 @@ fn Draft.tally(edit self, shift: Shift, change: Int) {
   @scheduled_slots += change * shift.span.length()
   for slot in shift.span.start..shift.span.end { @working[slot] += change }
   for span in shift.breaks {
-    for slot in span.start..span.end { @working[slot] -= change }
+    for slot in span.start..span.end {
+      @working[slot] -= change
+      @on_break[slot] += change
+    }
   }
 }
 
@@ -73,5 +79,5 @@ pub fn Draft.cost(self) -> Cost { Cost { slots: @scheduled_slots, people: @shift
 pub fn Draft.score(self, problem: Problem) -> Score {
   var shortage = 0
   for slot in 0..@working.size { shortage += @short(problem, slot) }
-  Score { shortage, cost: @cost() }
+  Score { shortage, cost: @cost(), crowding: @on_break.sum(people => people * people) }
 }

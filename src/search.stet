@@ -11,7 +11,8 @@ pub fn choose_shifts(rules: [ShiftRule], demand: Demand) -> List<Shift> {
 
   problem = Problem(rules, demand)
   var rng = random.new(1)  // The seed is fixed, so the same input always gives the same plan.
-  best = explore(problem, edit rng)
+  var best = explore(problem, edit rng)
+  stagger(edit best, problem)
   var chosen = best.shifts.map(shift => problem.grid.in_minutes(shift))
   chosen.sort_by(shift => (shift.span.start, shift.span.end, shift.breaks.map(span => span.start)))
   if not chosen.all(shift => shift.follows(rules, demand.open_minutes())) {
@@ -77,5 +78,28 @@ fn fill(edit draft: Draft, problem: Problem, weights: [Int], budget: Cost?, edit
     }) else break
 
     draft.add(grid.shift(best.rule, best.start, worth))
+  }
+}
+
+// Moves one shift's breaks at a time to where fewer others are on a break, until no move helps.
+fn stagger(edit draft: Draft, problem: Problem) {
+  outweighs_crowding = draft.shifts.size * problem.grid.slots
+  loop {
+    before_pass = draft.score(problem)
+    for index in reverse 0..draft.shifts.size {
+      before = draft.score(problem)
+      shift = draft.remove(index)
+      worth = Worth(problem.grid.slots, slot => {
+        draft.short(problem, slot) * outweighs_crowding + draft.on_break[slot]
+      })
+
+      draft.add(problem.grid.shift(shift.rule, shift.span.start, worth))
+      if draft.score(problem) >= before {
+        _ = draft.remove(draft.shifts.size - 1)
+        draft.add(shift)
+      }
+    }
+
+    if draft.score(problem) == before_pass { return }
   }
 }

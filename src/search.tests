@@ -15,6 +15,11 @@ test "two people take their breaks in turn to keep one on the phones" {
     == [shift(0, 90, [(30, 45)]), shift(0, 90, [(45, 60)])]
 }
 
+test "breaks are staggered even when the phones could spare everyone" {
+  chosen = choose_shifts([rule(120, [(15, 30, 75)])], demand([4, 0, 0, 4]))
+  expect chosen.map(each => each.breaks[0].start) == [30, 45, 60, 75]
+}
+
 test "there are no shifts if nobody is needed, or if none fits in the day" {
   expect choose_shifts([rule(60, [])], demand([0, 0, 0])).is_empty()
   expect choose_shifts([rule(120, [])], demand([3, 3, 3])).is_empty()
