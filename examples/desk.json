@@ -14,6 +14,7 @@
     },
     {
       "length": "4:00",
+      "max_people": 4,
       "breaks": [{ "minutes": 15, "earliest_start": "1:30", "latest_start": "2:30" }]
     }
   ]

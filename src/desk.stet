@@ -19,7 +19,8 @@ type Percent = F64 where 0.0 < it < 100.0, "must be above 0 and below 100"
 type ShiftRules = List<ShiftRule> where not it.is_empty(), "must permit at least one shift"
 
 // A permitted shift. Its length includes its breaks, which are taken in the order that's given.
-pub data ShiftRule { length: Hours, breaks: List<BreakRule> = [] }
+// `max_people` limits how many may work it in a day.
+pub data ShiftRule { length: Hours, breaks: List<BreakRule> = [], max_people: People? }
   where length.minutes >= period_minutes, "a shift must last at least 0:30",
     breaks.all(rule => rule.is_inside(length)),
     "a break's window must leave work before and after it",
@@ -29,6 +30,7 @@ pub data ShiftRule { length: Hours, breaks: List<BreakRule> = [] }
 pub data BreakRule { minutes: BreakMinutes, earliest_start: Hours, latest_start: Hours }
   where earliest_start.minutes <= latest_start.minutes, "earliest_start is after latest_start"
 
+pub type People = Int where it >= 0
 type BreakMinutes = Minutes where it >= 1
 
 // A length of time that's written as hours and minutes.

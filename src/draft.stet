@@ -1,17 +1,20 @@
 // What the search is asked for, and how good a draft of the shifts is. Times are in slots.
 import ./clock { period_minutes }
-import ./desk { ShiftRule }
+import ./desk { People, ShiftRule }
 import ./grid { Grid, Shape }
 import ./shifts { Shift }
 
 // `need` has the people who have to be on the phones in each half hour.
-pub data Demand { need: List<Size> }
+pub data Demand { need: List<Size>, limits: Limits = Limits {} }
+
+// What the manager allows each day.
+pub data Limits { people: People? = none }
 
 pub fn Demand.open_minutes(self) -> Int { @need.size * period_minutes }
 
 // `need` is by slot. It's 0 where no shift could be working, so that the search doesn't chase
 // those slots. They're still reported as understaffed.
-pub data Problem { grid: Grid, need: List<Size> }
+pub data Problem { grid: Grid, need: List<Size>, limits: Limits, people_by_rule: List<People?> }
 
 pub fn Problem.new(rules: [ShiftRule], demand: Demand) -> Problem {
   grid = Grid(rules, demand.open_minutes())
@@ -19,7 +22,7 @@ pub fn Problem.new(rules: [ShiftRule], demand: Demand) -> Problem {
     if grid.can_cover(slot) { demand.need[slot * grid.slot_minutes / period_minutes] } else { 0 }
   })
 
-  Problem { grid, need }
+  Problem { grid, need, limits: demand.limits, people_by_rule: rules.map(rule => rule.max_people) }
 }
 
 // Costs and scores are compared a field at a time, in this order, and lower is better. `crowding`
@@ -30,6 +33,8 @@ pub data Score { shortage: Int, cost: Cost, crowding: Int }
 pub Cost is Ordered
 pub Score is Ordered
 
+pub fn Score.meets_demand(self) -> Bool { @shortage == 0 }
+
 pub fn Cost.plus(self, shape: Shape) -> Cost {
   Cost { slots: @slots + shape.length, people: @people + 1 }
 }
@@ -39,12 +44,13 @@ pub type Draft {
   pub readonly shifts: List<Shift> = [],
   pub readonly working: List<Int>,
   pub readonly on_break: List<Int>,
+  people_by_rule: List<Int>,
   scheduled_slots: Int = 0,
 }
 
 pub fn Draft.new(problem: Problem) -> Draft {
   nobody = List.filled(problem.grid.slots, 0)
-  Draft { working: nobody, on_break: nobody }
+  Draft { working: nobody, on_break: nobody, people_by_rule: problem.grid.shapes.map(_ => 0) }
 }
 
 pub fn Draft.add(edit self, take shift: Shift) {
@@ -59,7 +65,14 @@ pub fn Draft.remove(edit self, index: Size) -> Shift {
   shift
 }
 
+// Drops the shifts that were added after the first `kept`, and puts back those that were removed.
+pub fn Draft.undo(edit self, kept: Size, removed: [Shift]) {
+  while @shifts.size > kept { _ = @remove(@shifts.size - 1) }
+  for shift in removed { @add(shift) }
+}
+
 fn Draft.tally(edit self, shift: Shift, change: Int) {
+  @people_by_rule[shift.rule] += change
   @scheduled_slots += change * shift.span.length()
   for slot in shift.span.start..shift.span.end { @working[slot] += change }
   for span in shift.breaks {
@@ -74,10 +87,22 @@ pub fn Draft.short(self, problem: Problem, slot: Size) -> Int {
   max(problem.need[slot] - @working[slot], 0)
 }
 
+// How much one more person in this slot would take off the score's shortage.
+pub fn Draft.gain(self, problem: Problem, slot: Size) -> Int {
+  max(2 * @short(problem, slot) - 1, 0)
+}
+
+// Whether the limits leave room for another shift of this rule.
+pub fn Draft.has_room(self, problem: Problem, rule: Size) -> Bool {
+  if problem.limits.people is some(most) and @shifts.size >= most { return false }
+  if problem.people_by_rule[rule] is some(most) and @people_by_rule[rule] >= most { return false }
+  true
+}
+
 pub fn Draft.cost(self) -> Cost { Cost { slots: @scheduled_slots, people: @shifts.size } }
 
 pub fn Draft.score(self, problem: Problem) -> Score {
   var shortage = 0
-  for slot in 0..@working.size { shortage += @short(problem, slot) }
+  for slot in 0..@working.size { shortage += @short(problem, slot).pow(2) }
   Score { shortage, cost: @cost(), crowding: @on_break.sum(people => people * people) }
 }

@@ -3,7 +3,8 @@ import cli
 import io
 import system
 import ./backlog { Backlog }
-import ./desk
+import ./desk { People }
+import ./draft { Limits }
 import ./plan
 import ./report
 import ./volumes
@@ -13,6 +14,7 @@ data Options {
   volumes: cli.File,     // a CSV file with the columns time, calls, tickets and, optionally, day
   desk: cli.File,        // a JSON file of handling times, the answer target and permitted shifts
   backlog: Tickets = 0,  // tickets that are waiting at the start
+  max_people: People?,   // plan at most this many shifts a day
 }
 
 type Tickets = Int where 0 <= it <= 1_000_000_000
@@ -35,10 +37,11 @@ fn run(options: Options) -> Bool {
   }
 
   settings = desk.parse(desk_text) catch e { fail Failure.bad_input("{options.desk.text()}: {e}") }
+  limits = Limits { people: options.max_people }
   var meets_targets = true, waiting = Backlog(options.backlog, settings.ticket_handle_seconds)
   io.with_stdout(print => {
     for index, day in days {
-      planned = plan.plan_day(settings, day, waiting)
+      planned = plan.plan_day(settings, day, waiting, limits)
       waiting = planned.ledger.closing
       if not planned.meets_targets() { meets_targets = false }
       if index > 0 { print("\n") }

@@ -34,6 +34,15 @@ test "a day that no shift fits is shown as understaffed, and exits with 1" with 
   })
 }
 
+test "--max-people leaves the busiest half hour short" with scenarios {
+  with_tool(() => {
+    run = run_command("day desk --max-people 3")
+    expect run.exit_code == 1
+    expect run.stdout.contains("Short\n09:00-09:30     4       3      1\n")
+    expect run.stdout.contains("###!\n")
+  })
+}
+
 test "the backlog starts at --backlog, and is carried from day to day" with scenarios {
   with_tool(() => {
     write_file("week", "day,time,calls,tickets\nMon,09:00,0,3\nTue,09:00,0,4")

@@ -3,7 +3,7 @@ import ./backlog { Backlog, Ledger, adds_up }
 import ./clock { period_minutes }
 import ./coverage { Duty, Headcount, Shortfall, is_counted, is_real, misses_no_shortage }
 import ./desk { Desk }
-import ./draft { Demand }
+import ./draft { Demand, Limits }
 import ./search
 import ./service { Service }
 import ./shifts { is_permitted }
@@ -24,7 +24,7 @@ pub fn Plan.meets_targets(self) -> Bool { @shortfalls.is_empty() }
 
 pub fn Plan.late_calls(self) -> F64 { @service.late_calls(@minutes.map(each => each.phones)) }
 
-pub fn plan_day(desk: Desk, day: Day, opening: Backlog) -> Plan {
+pub fn plan_day(desk: Desk, day: Day, opening: Backlog, limits: Limits) -> Plan {
   claim result.minutes.size == day.periods.size * period_minutes
   claim every duty in result.duties { is_permitted(duty.shift, desk.shifts, result.minutes.size) }
   claim every minute, headcount in result.minutes { is_counted(headcount, result.duties, minute) }
@@ -39,7 +39,7 @@ pub fn plan_day(desk: Desk, day: Day, opening: Backlog) -> Plan {
 
   need = day.periods.map(period => desk.people_needed(period))
   arrivals = day.arrivals()
-  shifts = search.choose_shifts(desk.shifts, Demand { need })
+  shifts = search.choose_shifts(desk.shifts, Demand { need, limits })
   before_tickets = coverage.count(shifts.map(shift => Duty { shift, ticket_work: [] }), need)
   spare = before_tickets.map(each => each.spare())
   duties = ticket_work.assign(shifts, ticket_work.people_by_minute(spare, arrivals, opening))

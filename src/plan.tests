@@ -8,9 +8,11 @@ test "spare time goes to tickets until they run out" (
   kinds: Kinds,
   volumes: Volumes,
   waiting: Few,
+  people: Few?,
 ) {
   desk = desk_with(kinds.map(kind => kind.rule()))
-  plan = plan_day(desk, day_with(volumes.map(each => (each.0, each.1))), Backlog(waiting, 600))
+  day = day_with(volumes.map(each => (each.0, each.1)))
+  plan = plan_day(desk, day, Backlog(waiting, 600), Limits { people })
   for minute, headcount in plan.minutes {
     expect headcount.phones <= headcount.need or plan.ledger.entries[minute / 30].carried == 0
   }

@@ -7,6 +7,7 @@ import ./volumes { Day, Period }
 pub fn rule(length: Int, breaks: [(Int, Int, Int)]) -> ShiftRule {
   ShiftRule {
     length: Hours { minutes: length },
+    max_people: none,
     breaks: breaks.map(((minutes, earliest, latest)) => BreakRule {
       minutes,
       earliest_start: Hours { minutes: earliest },

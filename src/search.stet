@@ -2,9 +2,12 @@
 // It works in the grid's slots, and returns minutes.
 import random { Rng }
 import ./desk { ShiftRule }
-import ./draft { Cost, Demand, Draft, Problem }
+import ./draft { Cost, Demand, Draft, Problem, Score }
 import ./grid { Offer, Worth }
 import ./shifts { Shift, is_permitted }
+
+const most_swapped = 3  // How many shifts a round may take out.
+const retries = 3
 
 pub fn choose_shifts(rules: [ShiftRule], demand: Demand) -> List<Shift> {
   claim every shift in result { is_permitted(shift, rules, demand.open_minutes()) }
@@ -12,6 +15,15 @@ pub fn choose_shifts(rules: [ShiftRule], demand: Demand) -> List<Shift> {
   problem = Problem(rules, demand)
   var rng = random.new(1)  // The seed is fixed, so the same input always gives the same plan.
   var best = explore(problem, edit rng)
+
+  // A tight fit is easy to miss, so try again before telling the manager that she's short.
+  for _ in 0..retries {
+    if best.score(problem).meets_demand() { break }
+    another = explore(problem, edit rng)
+    if another.score(problem) < best.score(problem) { best = another }
+  }
+
+  settle(edit best, problem, edit rng)
   stagger(edit best, problem)
   var chosen = best.shifts.map(shift => problem.grid.in_minutes(shift))
   chosen.sort_by(shift => (shift.span.start, shift.span.end, shift.breaks.map(span => span.start)))
@@ -22,29 +34,76 @@ pub fn choose_shifts(rules: [ShiftRule], demand: Demand) -> List<Shift> {
   chosen
 }
 
-// Swaps a few shifts at a time, always staying under the cost of the best plan so far. A slot
+// Swaps a few shifts at a time. Once a plan meets the demand, it only tries cheaper ones. A slot
 // that's left short gains weight in each round, until covering it beats covering something else.
 fn explore(problem: Problem, edit rng: Rng) -> Draft {
   var draft = Draft(problem), weights = List.filled(problem.grid.slots, 1)
-  fill(edit draft, problem, weights, none, edit rng)
-  var best = draft
+  fill(edit draft, problem, weights, Round { measure: :per_hour, budget: none }, edit rng)
+  var best = draft, best_score = draft.score(problem)
   for _ in 0..rounds(draft) {
-    for _ in 0..min(1 + rng.below(3), draft.shifts.size) {
-      _ = draft.remove(least_missed(draft, problem, weights, edit rng))
+    measure = choose_measure(problem, best_score, edit rng)
+    for _ in 0..min(1 + rng.below(most_swapped), draft.shifts.size) {
+      _ = draft.remove(least_missed(draft, problem, weights, measure, edit rng))
     }
 
-    fill(edit draft, problem, weights, best.cost(), edit rng)
-    if draft.score(problem) < best.score(problem) { best = draft }
+    budget = if best_score.meets_demand() { some(best_score.cost) } else { none }
+    fill(edit draft, problem, weights, Round { measure, budget }, edit rng)
+    score = draft.score(problem)
+    if score < best_score { (best, best_score) = (draft, score) }
     for slot in 0..weights.size { weights[slot] += Int(draft.short(problem, slot) > 0) }
   }
 
   best
 }
 
-fn rounds(draft: Draft) -> Int { 1000 * min(draft.shifts.size, 40) + 10 * draft.shifts.size }
+// Swaps a few shifts at a time, and undoes any swap that makes the plan worse. Where the limits
+// leave a shortage, this is what spreads it thinly.
+fn settle(edit draft: Draft, problem: Problem, edit rng: Rng) {
+  weights = List.filled(problem.grid.slots, 1)
+  for _ in 0..rounds(draft) / 2 {
+    before = draft.score(problem)
+    var removed = List<Shift>()
+    for _ in 0..min(1 + rng.below(most_swapped), draft.shifts.size) {
+      removed.push(draft.remove(rng.below(draft.shifts.size)))
+    }
 
-// Of a few shifts drawn at random, finds the one that does least for its length.
-fn least_missed(draft: Draft, problem: Problem, weights: [Int], edit rng: Rng) -> Size {
+    kept = draft.shifts.size
+    round = Round { measure: if rng.chance(0.5) { :per_hour } else { :per_person }, budget: none }
+    fill(edit draft, problem, weights, round, edit rng)
+    if draft.score(problem) > before { draft.undo(kept, removed) }
+  }
+}
+
+// A fixed amount of work, and not a time limit, so that the plan doesn't depend on the machine.
+fn rounds(draft: Draft) -> Int { 1000 * min(draft.shifts.size, 300) + 10 * draft.shifts.size }
+
+data Round { measure: Measure, budget: Cost? }
+
+// How shifts of different lengths are compared.
+type Measure = per_hour | per_person
+
+fn Measure.value(self, worth: Int, length: Int) -> F64 {
+  match self {
+    :per_hour => F64(worth) / F64(length)
+    :per_person => F64(worth)
+  }
+}
+
+// It's usually hours that have to be saved, but when people run out, long shifts get more done.
+fn choose_measure(problem: Problem, best: Score, edit rng: Rng) -> Measure {
+  is_scarce = problem.limits.people == best.cost.people
+  if is_scarce and not best.meets_demand() { return :per_person }
+  if rng.chance(if is_scarce { 0.5 } else { 0.05 }) { :per_person } else { :per_hour }
+}
+
+// Of a few shifts drawn at random, finds the one that does least.
+fn least_missed(
+  draft: Draft,
+  problem: Problem,
+  weights: [Int],
+  measure: Measure,
+  edit rng: Rng,
+) -> Size {
   worth = Worth(weights.size, slot => {
     if draft.working[slot] <= problem.need[slot] { weights[slot] } else { 0 }
   })
@@ -52,31 +111,29 @@ fn least_missed(draft: Draft, problem: Problem, weights: [Int], edit rng: Rng) -
   drawn = List.filled_by(1 + rng.below(10), _ => rng.below(draft.shifts.size))
   drawn.min_by(index => {
     shift = draft.shifts[index]
-    F64(worth.of_shift(shift)) / F64(shift.span.length())
+    measure.value(worth.of_shift(shift), shift.span.length())
   }) else panic("some shifts were drawn")
 }
 
-// Adds shifts until none would help, or none would leave the cost under the budget.
-fn fill(edit draft: Draft, problem: Problem, weights: [Int], budget: Cost?, edit rng: Rng) {
+// Adds shifts until none would help, or none would keep within the limits and under the budget.
+fn fill(edit draft: Draft, problem: Problem, weights: [Int], round: Round, edit rng: Rng) {
   grid = problem.grid
   loop {
     // The random part breaks ties, so that a round doesn't just put back what it took out.
     worth = Worth(grid.slots, slot => {
-      if draft.short(problem, slot) > 0 { weights[slot] * (64 + rng.below(16)) } else { 0 }
+      gain = draft.gain(problem, slot)
+      if gain > 0 { gain * weights[slot] * (64 + rng.below(16)) } else { 0 }
     })
 
     var offers = List<Offer>()
     for rule, shape in grid.shapes {
-      if budget is some(limit) and draft.cost().plus(shape) >= limit { continue }
+      if not draft.has_room(problem, rule) { continue }
+      if round.budget is some(limit) and draft.cost().plus(shape) >= limit { continue }
       if grid.best_offer(rule, worth) is some(offer) { offers.push(offer) }
     }
 
-    // Now and then length is ignored, since one long shift may do the job of two short ones.
-    by_length = rng.chance(0.95)
-    best = offers.max_by(offer => {
-      F64(offer.worth) / if by_length { F64(grid.shapes[offer.rule].length) } else { 1.0 }
-    }) else break
-
+    best = offers.max_by(offer => round.measure.value(offer.worth, grid.shapes[offer.rule].length))
+      else break
     draft.add(grid.shift(best.rule, best.start, worth))
   }
 }
@@ -90,14 +147,11 @@ fn stagger(edit draft: Draft, problem: Problem) {
       before = draft.score(problem)
       shift = draft.remove(index)
       worth = Worth(problem.grid.slots, slot => {
-        draft.short(problem, slot) * outweighs_crowding + draft.on_break[slot]
+        draft.gain(problem, slot) * outweighs_crowding + draft.on_break[slot]
       })
 
       draft.add(problem.grid.shift(shift.rule, shift.span.start, worth))
-      if draft.score(problem) >= before {
-        _ = draft.remove(draft.shifts.size - 1)
-        draft.add(shift)
-      }
+      if draft.score(problem) >= before { draft.undo(draft.shifts.size - 1, [shift]) }
     }
 
     if draft.score(problem) == before_pass { return }

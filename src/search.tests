@@ -1,3 +1,4 @@
+import ./draft { Limits }
 import ./grid { Grid }
 import ./samples { Kinds, rule, shift }
 
@@ -33,6 +34,38 @@ test "the need is met wherever a shift could meet it" (kinds: Kinds, need: Needs
     expect working(chosen, minute) >= need[minute / 30]
       or not grid.can_cover(minute / grid.slot_minutes)
   }
+}
+
+fn with_people(need: [Need], people: Need) -> Demand {
+  Demand { ..demand(need), limits: Limits { people } }
+}
+
+test "with few people, longer shifts are used to meet the need" {
+  rules = [rule(60, []), rule(180, [])]
+  need: List<Need> = [1, 1, 0, 0, 1, 1]
+  expect choose_shifts(rules, demand(need)).map(each => each.span.length()) == [60, 60]
+  expect choose_shifts(rules, with_people(need, 1)).map(each => each.span.length()) == [180]
+}
+
+test "a shortage that can't be avoided is spread thinly" {
+  chosen = choose_shifts([rule(60, [])], with_people([4, 4, 2, 2], 4))
+  expect chosen.map(each => each.span.start) == [0, 0, 0, 60]
+}
+
+test "a limit that long shifts could meet is met, though short ones would save hours" {
+  need = List.filled_by(48, period => Size(2 + min(period, 47 - period) / 3))
+  long = rule(480, [(15, 90, 150), (30, 210, 270), (15, 360, 405)])
+  people = choose_shifts([long], Demand { need }).size
+  chosen =
+    choose_shifts([long, rule(240, [(15, 90, 150)])], Demand { need, limits: Limits { people } })
+  for minute in 0..1440 { expect working(chosen, minute) >= need[minute / 30] }
+}
+
+test "the limits on people are kept" (kinds: Kinds, need: Needs, total: Need, of_first: Need) {
+  var rules = kinds.map(kind => kind.rule())
+  rules[0].max_people = of_first
+  chosen = choose_shifts(rules, with_people(need, total))
+  expect chosen.size <= total and chosen.count(each => each.rule == 0) <= of_first
 }
 
 // Every shift of an hour with no break, or of two hours with a break 30 to 75 minutes in.
