@@ -1,20 +1,25 @@
 // What the search is asked for, and how good a draft of the shifts is. Times are in slots.
+import ./backlog { Backlog }
 import ./clock { period_minutes }
 import ./desk { People, ShiftRule }
 import ./grid { Grid, Shape }
 import ./shifts { Shift }
 
-// `need` has the people who have to be on the phones in each half hour.
-pub data Demand { need: List<Size>, limits: Limits = Limits {} }
+// By half hour, the people who have to be on the phones and the tickets that arrive.
+pub data Demand { need: List<Size>, arrivals: List<Size>, opening: Backlog, limits: Limits }
+  where need.size == arrivals.size
 
-// What the manager allows each day.
-pub data Limits { people: People? = none }
+// What the manager allows each day: how many shifts, and how many tickets carried forward.
+pub data Limits { people: People = default_people, backlog: Size? = none }
+
+// Far more than any desk has. It stops a mistyped volume or backlog from using up all memory.
+pub const default_people = 100_000
 
 pub fn Demand.open_minutes(self) -> Int { @need.size * period_minutes }
 
 // `need` is by slot. It's 0 where no shift could be working, so that the search doesn't chase
 // those slots. They're still reported as understaffed.
-pub data Problem { grid: Grid, need: List<Size>, limits: Limits, people_by_rule: List<People?> }
+pub data Problem { grid: Grid, need: List<Size>, demand: Demand, people_by_rule: List<People?> }
 
 pub fn Problem.new(rules: [ShiftRule], demand: Demand) -> Problem {
   grid = Grid(rules, demand.open_minutes())
@@ -22,18 +27,18 @@ pub fn Problem.new(rules: [ShiftRule], demand: Demand) -> Problem {
     if grid.can_cover(slot) { demand.need[slot * grid.slot_minutes / period_minutes] } else { 0 }
   })
 
-  Problem { grid, need, limits: demand.limits, people_by_rule: rules.map(rule => rule.max_people) }
+  Problem { grid, need, demand, people_by_rule: rules.map(rule => rule.max_people) }
 }
 
 // Costs and scores are compared a field at a time, in this order, and lower is better. `crowding`
 // is lowest when breaks are spread evenly.
 pub data Cost { slots: Int, people: Int }
-pub data Score { shortage: Int, cost: Cost, crowding: Int }
+pub data Score { shortage: Int, excess_seconds: Int, cost: Cost, crowding: Int }
 
 pub Cost is Ordered
 pub Score is Ordered
 
-pub fn Score.meets_demand(self) -> Bool { @shortage == 0 }
+pub fn Score.meets_demand(self) -> Bool { @shortage == 0 and @excess_seconds == 0 }
 
 pub fn Cost.plus(self, shape: Shape) -> Cost {
   Cost { slots: @slots + shape.length, people: @people + 1 }
@@ -92,9 +97,29 @@ pub fn Draft.gain(self, problem: Problem, slot: Size) -> Int {
   max(2 * @short(problem, slot) - 1, 0)
 }
 
+// The ticket work that would be left beyond the backlog's limit. Only spare time from `first_slot`
+// on affects it, since the tickets ran out just before then.
+pub data Excess { seconds: Int, first_slot: Int }
+
+pub fn Draft.excess(self, problem: Problem) -> Excess {
+  demand = problem.demand
+  limit = demand.limits.backlog else return Excess { seconds: 0, first_slot: @working.size }
+  slots_per_period = period_minutes / problem.grid.slot_minutes
+  var left = demand.opening.seconds_to_clear(0), first_slot = 0
+  for period, arrived in demand.arrivals {
+    end = (period + 1) * slots_per_period
+    var spare = 0
+    for slot in end - slots_per_period..end { spare += max(@working[slot] - problem.need[slot], 0) }
+    left += arrived * demand.opening.handle_seconds - spare * problem.grid.slot_minutes * 60
+    if left < 0 { (left, first_slot) = (0, end) }
+  }
+
+  Excess { seconds: max(left - limit * demand.opening.handle_seconds, 0), first_slot }
+}
+
 // Whether the limits leave room for another shift of this rule.
 pub fn Draft.has_room(self, problem: Problem, rule: Size) -> Bool {
-  if problem.limits.people is some(most) and @shifts.size >= most { return false }
+  if @shifts.size >= problem.demand.limits.people { return false }
   if problem.people_by_rule[rule] is some(most) and @people_by_rule[rule] >= most { return false }
   true
 }
@@ -104,5 +129,10 @@ pub fn Draft.cost(self) -> Cost { Cost { slots: @scheduled_slots, people: @shift
 pub fn Draft.score(self, problem: Problem) -> Score {
   var shortage = 0
   for slot in 0..@working.size { shortage += @short(problem, slot).pow(2) }
-  Score { shortage, cost: @cost(), crowding: @on_break.sum(people => people * people) }
+  Score {
+    shortage,
+    excess_seconds: @excess(problem).seconds,
+    cost: @cost(),
+    crowding: @on_break.sum(people => people * people),
+  }
 }

@@ -4,17 +4,18 @@ import io
 import system
 import ./backlog { Backlog }
 import ./desk { People }
-import ./draft { Limits }
+import ./draft { Limits, default_people }
 import ./plan
 import ./report
 import ./volumes
 
 // Plans help desk shifts and breaks from call and ticket volumes.
 data Options {
-  volumes: cli.File,     // a CSV file with the columns time, calls, tickets and, optionally, day
-  desk: cli.File,        // a JSON file of handling times, the answer target and permitted shifts
+  volumes: cli.File,  // a CSV file with the columns time, calls, tickets and, optionally, day
+  desk: cli.File,  // a JSON file of handling times, the answer target and permitted shifts
   backlog: Tickets = 0,  // tickets that are waiting at the start
-  max_people: People?,   // plan at most this many shifts a day
+  max_people: People = default_people,  // plan at most this many shifts a day
+  max_backlog: Tickets?,  // add hours until each day carries forward at most this many tickets
 }
 
 type Tickets = Int where 0 <= it <= 1_000_000_000
@@ -37,7 +38,7 @@ fn run(options: Options) -> Bool {
   }
 
   settings = desk.parse(desk_text) catch e { fail Failure.bad_input("{options.desk.text()}: {e}") }
-  limits = Limits { people: options.max_people }
+  limits = Limits { people: options.max_people, backlog: options.max_backlog }
   var meets_targets = true, waiting = Backlog(options.backlog, settings.ticket_handle_seconds)
   io.with_stdout(print => {
     for index, day in days {

@@ -43,6 +43,17 @@ test "--max-people leaves the busiest half hour short" with scenarios {
   })
 }
 
+test "--max-backlog adds shifts, but the phones come first" with scenarios {
+  with_tool(() => {
+    cleared = run_command("day desk --max-backlog 0")
+    expect cleared.exit_code == 0 and cleared.stdout.contains("Shifts: 5,")
+    expect cleared.stdout.contains("7 completed = 0 carried forward\n")
+    limited = run_command("day desk --max-backlog 1 --max-people 4")
+    expect limited.exit_code == 1 and limited.stdout.contains("Understaffed: never")
+    expect limited.stdout.contains("= 4 carried forward, which is 3 over the limit\n")
+  })
+}
+
 test "the backlog starts at --backlog, and is carried from day to day" with scenarios {
   with_tool(() => {
     write_file("week", "day,time,calls,tickets\nMon,09:00,0,3\nTue,09:00,0,4")

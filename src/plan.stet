@@ -18,9 +18,14 @@ pub data Plan {
   service: Service,
   opening: Backlog,
   ledger: Ledger,
+  limits: Limits,
 }
 
-pub fn Plan.meets_targets(self) -> Bool { @shortfalls.is_empty() }
+pub fn Plan.meets_targets(self) -> Bool { @shortfalls.is_empty() and @tickets_over_limit() == 0 }
+
+pub fn Plan.tickets_over_limit(self) -> Int {
+  if @limits.backlog is some(limit) { max(@ledger.closing.tickets - limit, 0) } else { 0 }
+}
 
 pub fn Plan.late_calls(self) -> F64 { @service.late_calls(@minutes.map(each => each.phones)) }
 
@@ -39,7 +44,7 @@ pub fn plan_day(desk: Desk, day: Day, opening: Backlog, limits: Limits) -> Plan 
 
   need = day.periods.map(period => desk.people_needed(period))
   arrivals = day.arrivals()
-  shifts = search.choose_shifts(desk.shifts, Demand { need, limits })
+  shifts = search.choose_shifts(desk.shifts, Demand { need, arrivals, opening, limits })
   before_tickets = coverage.count(shifts.map(shift => Duty { shift, ticket_work: [] }), need)
   spare = before_tickets.map(each => each.spare())
   duties = ticket_work.assign(shifts, ticket_work.people_by_minute(spare, arrivals, opening))
@@ -56,6 +61,7 @@ pub fn plan_day(desk: Desk, day: Day, opening: Backlog, limits: Limits) -> Plan 
     shortfalls: coverage.shortfalls(minutes),
     service: Service(desk, day, duties.size),
     opening,
+    limits,
     ledger: opening.ledger(ticket_work.flows(minutes, arrivals)),
     minutes,
   }

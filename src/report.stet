@@ -48,9 +48,11 @@ fn service_summary(desk: Desk, plan: Plan) -> Text {
 
 fn ticket_summary(plan: Plan) -> Text {
   entries = plan.ledger.entries
+  over = plan.tickets_over_limit()
   "{plan.opening.tickets} waiting + {entries.sum(entry => entry.arrived)} arrived"
     + " - {entries.sum(entry => entry.completed)} completed"
     + " = {plan.ledger.closing.tickets} carried forward"
+    + if over > 0 { ", which is {over} over the limit" } else { "" }
 }
 
 fn patterns(plan: Plan) -> Text {

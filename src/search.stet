@@ -37,7 +37,7 @@ pub fn choose_shifts(rules: [ShiftRule], demand: Demand) -> List<Shift> {
 // Swaps a few shifts at a time. Once a plan meets the demand, it only tries cheaper ones. A slot
 // that's left short gains weight in each round, until covering it beats covering something else.
 fn explore(problem: Problem, edit rng: Rng) -> Draft {
-  var draft = Draft(problem), weights = List.filled(problem.grid.slots, 1)
+  var draft = Draft(problem), weights = Weights(problem)
   fill(edit draft, problem, weights, Round { measure: :per_hour, budget: none }, edit rng)
   var best = draft, best_score = draft.score(problem)
   for _ in 0..rounds(draft) {
@@ -50,7 +50,7 @@ fn explore(problem: Problem, edit rng: Rng) -> Draft {
     fill(edit draft, problem, weights, Round { measure, budget }, edit rng)
     score = draft.score(problem)
     if score < best_score { (best, best_score) = (draft, score) }
-    for slot in 0..weights.size { weights[slot] += Int(draft.short(problem, slot) > 0) }
+    weights.raise(draft, problem, score)
   }
 
   best
@@ -59,7 +59,7 @@ fn explore(problem: Problem, edit rng: Rng) -> Draft {
 // Swaps a few shifts at a time, and undoes any swap that makes the plan worse. Where the limits
 // leave a shortage, this is what spreads it thinly.
 fn settle(edit draft: Draft, problem: Problem, edit rng: Rng) {
-  weights = List.filled(problem.grid.slots, 1)
+  weights = Weights(problem)
   for _ in 0..rounds(draft) / 2 {
     before = draft.score(problem)
     var removed = List<Shift>()
@@ -77,6 +77,24 @@ fn settle(edit draft: Draft, problem: Problem, edit rng: Rng) {
 // A fixed amount of work, and not a time limit, so that the plan doesn't depend on the machine.
 fn rounds(draft: Draft) -> Int { 1000 * min(draft.shifts.size, 300) + 10 * draft.shifts.size }
 
+// How much it matters to cover each slot, and to have spare time for tickets.
+data Weights { slots: List<Int>, tickets: Int }
+
+// A slot's weight rises in steps of this, so that the phones start far ahead of tickets.
+const slot_step = 16
+
+fn Weights.new(problem: Problem) -> Weights {
+  Weights { slots: List.filled(problem.grid.slots, slot_step), tickets: 1 }
+}
+
+fn Weights.raise(edit self, draft: Draft, problem: Problem, score: Score) {
+  for slot in 0..@slots.size {
+    if draft.short(problem, slot) > 0 { @slots[slot] += slot_step }
+  }
+
+  if score.shortage == 0 and score.excess_seconds > 0 { @tickets += slot_step }
+}
+
 data Round { measure: Measure, budget: Cost? }
 
 // How shifts of different lengths are compared.
@@ -91,7 +109,7 @@ fn Measure.value(self, worth: Int, length: Int) -> F64 {
 
 // It's usually hours that have to be saved, but when people run out, long shifts get more done.
 fn choose_measure(problem: Problem, best: Score, edit rng: Rng) -> Measure {
-  is_scarce = problem.limits.people == best.cost.people
+  is_scarce = problem.demand.limits.people == best.cost.people
   if is_scarce and not best.meets_demand() { return :per_person }
   if rng.chance(if is_scarce { 0.5 } else { 0.05 }) { :per_person } else { :per_hour }
 }
@@ -100,12 +118,14 @@ fn choose_measure(problem: Problem, best: Score, edit rng: Rng) -> Measure {
 fn least_missed(
   draft: Draft,
   problem: Problem,
-  weights: [Int],
+  weights: Weights,
   measure: Measure,
   edit rng: Rng,
 ) -> Size {
-  worth = Worth(weights.size, slot => {
-    if draft.working[slot] <= problem.need[slot] { weights[slot] } else { 0 }
+  excess = draft.excess(problem)
+  worth = Worth(problem.grid.slots, slot => {
+    if draft.working[slot] <= problem.need[slot] { return weights.slots[slot] }
+    if slot >= excess.first_slot { weights.tickets } else { 0 }
   })
 
   drawn = List.filled_by(1 + rng.below(10), _ => rng.below(draft.shifts.size))
@@ -116,13 +136,17 @@ fn least_missed(
 }
 
 // Adds shifts until none would help, or none would keep within the limits and under the budget.
-fn fill(edit draft: Draft, problem: Problem, weights: [Int], round: Round, edit rng: Rng) {
+fn fill(edit draft: Draft, problem: Problem, weights: Weights, round: Round, edit rng: Rng) {
   grid = problem.grid
   loop {
-    // The random part breaks ties, so that a round doesn't just put back what it took out.
+    excess = draft.excess(problem)
     worth = Worth(grid.slots, slot => {
-      gain = draft.gain(problem, slot)
-      if gain > 0 { gain * weights[slot] * (64 + rng.below(16)) } else { 0 }
+      helps_tickets = excess.seconds > 0 and slot >= excess.first_slot
+      gain = draft.gain(problem, slot) * weights.slots[slot]
+      value = if gain == 0 and helps_tickets { weights.tickets } else { gain }
+
+      // The random part breaks ties, so that a round doesn't just put back what it took out.
+      if value > 0 { value * (64 + rng.below(16)) } else { 0 }
     })
 
     var offers = List<Offer>()

@@ -1,15 +1,23 @@
+import ./backlog { Backlog }
 import ./draft { Limits }
 import ./grid { Grid }
 import ./samples { Kinds, rule, shift }
 
-type Need = Int where 0 <= it <= 4
+type Need = Int where 0 <= it <= 9
 type Needs = List<Need> where 1 <= it.size <= 8
 
 fn working(shifts: [Shift], minute: Int) -> Int {
   shifts.count(each => each.span.covers(minute) and not each.breaks.any(b => b.covers(minute)))
 }
 
-fn demand(need: [Need]) -> Demand { Demand { need: need.map(people => Size(people)) } }
+fn demand(need: [Need], limits: Limits = Limits {}) -> Demand {
+  Demand {
+    need: need.map(people => Size(people)),
+    arrivals: need.map(_ => Size(0)),
+    opening: Backlog(0, 600),
+    limits,
+  }
+}
 
 test "two people take their breaks in turn to keep one on the phones" {
   expect choose_shifts([rule(90, [(15, 30, 45)])], demand([1, 1, 1]))
@@ -36,36 +44,45 @@ test "the need is met wherever a shift could meet it" (kinds: Kinds, need: Needs
   }
 }
 
-fn with_people(need: [Need], people: Need) -> Demand {
-  Demand { ..demand(need), limits: Limits { people } }
-}
-
 test "with few people, longer shifts are used to meet the need" {
   rules = [rule(60, []), rule(180, [])]
   need: List<Need> = [1, 1, 0, 0, 1, 1]
   expect choose_shifts(rules, demand(need)).map(each => each.span.length()) == [60, 60]
-  expect choose_shifts(rules, with_people(need, 1)).map(each => each.span.length()) == [180]
+  expect choose_shifts(rules, demand(need, Limits { people: 1 })).map(each => each.span.length())
+    == [180]
 }
 
 test "a shortage that can't be avoided is spread thinly" {
-  chosen = choose_shifts([rule(60, [])], with_people([4, 4, 2, 2], 4))
+  chosen = choose_shifts([rule(60, [])], demand([4, 4, 2, 2], Limits { people: 4 }))
   expect chosen.map(each => each.span.start) == [0, 0, 0, 60]
 }
 
 test "a limit that long shifts could meet is met, though short ones would save hours" {
-  need = List.filled_by(48, period => Size(2 + min(period, 47 - period) / 3))
+  need = List.filled_by(48, period => Need(2 + min(period, 47 - period) / 3))
   long = rule(480, [(15, 90, 150), (30, 210, 270), (15, 360, 405)])
-  people = choose_shifts([long], Demand { need }).size
-  chosen =
-    choose_shifts([long, rule(240, [(15, 90, 150)])], Demand { need, limits: Limits { people } })
+  people = choose_shifts([long], demand(need)).size
+  chosen = choose_shifts([long, rule(240, [(15, 90, 150)])], demand(need, Limits { people }))
   for minute in 0..1440 { expect working(chosen, minute) >= need[minute / 30] }
 }
 
 test "the limits on people are kept" (kinds: Kinds, need: Needs, total: Need, of_first: Need) {
   var rules = kinds.map(kind => kind.rule())
   rules[0].max_people = of_first
-  chosen = choose_shifts(rules, with_people(need, total))
+  chosen = choose_shifts(rules, demand(need, Limits { people: total }))
   expect chosen.size <= total and chosen.count(each => each.rule == 0) <= of_first
+}
+
+test "hours are added for tickets only under a limit, and after the tickets arrive" {
+  rules = [rule(60, [])]
+  late_tickets = Demand { ..demand([1, 1, 0, 0]), arrivals: [0, 0, 12, 0] }  // Two hours of work.
+  people = [none, some(Size(6)), some(Size(5))].map(backlog => {
+    choose_shifts(rules, Demand { ..late_tickets, limits: Limits { backlog } }).size
+  })
+
+  expect people == [1, 2, 3]
+  expect choose_shifts(rules, Demand { ..late_tickets, limits: Limits { backlog: 0 } })
+      .map(each => each.span.start)
+    == [0, 60, 60]
 }
 
 // Every shift of an hour with no break, or of two hours with a break 30 to 75 minutes in.
