@@ -1,6 +1,7 @@
 // Writes the report that the manager reads.
 import printf
 import unicode { format_table }
+import ./absence { Absence }
 import ./chart
 import ./clock { length_text, period_minutes }
 import ./desk { Desk }
@@ -9,13 +10,15 @@ import ./service { percent }
 import ./shifts { Span }
 
 pub fn describe(desk: Desk, plan: Plan) -> Text {
+  absences = absence.of_each_shift(plan)
   sections = [
-    summary(desk, plan),
+    summary(desk, plan) + absence_summary(plan, absences),
     patterns(plan),
     timetable(plan),
     chart.draw(plan),
     understaffed(plan),
     tickets(plan),
+    one_fewer(plan, absences),
   ]
   sections.filter(section => not section.is_empty()).join("\n")
 }
@@ -53,6 +56,14 @@ fn ticket_summary(plan: Plan) -> Text {
     + " - {entries.sum(entry => entry.completed)} completed"
     + " = {plan.ledger.closing.tickets} carried forward"
     + if over > 0 { ", which is {over} over the limit" } else { "" }
+}
+
+fn absence_summary(plan: Plan, absences: [Absence]) -> Text {
+  late = absences.map(each => each.late_calls)
+  worst = plan.service.overall(late.max_by(calls => calls) else return "") else return ""
+  best = plan.service.overall(late.min_by(calls => calls) else return "")
+  if percent(worst) == percent(best) { return "With one fewer person: {percent(worst)}\n" }
+  "With one fewer person: {percent(worst)} to {percent(best)}, depending on the shift\n"
 }
 
 fn patterns(plan: Plan) -> Text {
@@ -98,4 +109,27 @@ fn tickets(plan: Plan) -> Text {
   }
 
   "Ticket backlog\n" + format_table(rows, [:left, :right, :right, :right, :right])
+}
+
+fn one_fewer(plan: Plan, absences: [Absence]) -> Text {
+  if absences.is_empty() { return "" }
+  late_as_planned = plan.late_calls()
+  var rows: List<List<Text>> = [
+    ["Hours", "Shift", "Service", "More late calls", "Minutes short", "Tickets carried"],
+  ]
+  for span, alike in absences.group_by(each => plan.duties[each.duty].shift.span) {
+    worst = alike.max_by(each => (each.late_calls, each.tickets_carried))
+      else panic("a group isn't empty")
+    rows.push([
+      times(plan, span),
+      "{worst.duty + 1}",
+      percent(plan.service.overall(worst.late_calls)),
+      (worst.late_calls - late_as_planned).to_fixed(1),
+      "{worst.short_minutes}",
+      "{worst.tickets_carried}",
+    ])
+  }
+
+  "The day with one fewer person (for each pattern, the shift that's missed most)\n"
+    + format_table(rows, [:left, :right, :right, :right, :right, :right])
 }

@@ -1,5 +1,8 @@
 // Inputs that several modules' tests share.
+import ./backlog { Backlog }
 import ./desk { BreakRule, Desk, Hours, ShiftRule }
+import ./draft { Limits }
+import ./plan { Plan, plan_day }
 import ./shifts { Shift, Span }
 import ./volumes { Day, Period }
 
@@ -54,4 +57,17 @@ pub fn desk_with(rules: [ShiftRule]) -> Desk {
 pub fn day_with(volumes: [(Int, Int)]) -> Day {
   periods = volumes.map(((calls, tickets)) => Period { calls: F64(calls), tickets })
   Day { name: "", opens: 540, periods }
+}
+
+pub type Few = Int where 0 <= it <= 9
+type SomeCalls = Int where 0 <= it <= 25
+type SomeVolumes = List<(SomeCalls, Few)> where 1 <= it.size <= 8
+
+// A whole input, for tests to generate.
+pub data Scene { kinds: Kinds, volumes: SomeVolumes, waiting: Few }
+
+pub fn Scene.plan(self, limits: Limits) -> Plan {
+  desk = desk_with(@kinds.map(kind => kind.rule()))
+  day = day_with(@volumes.map(each => (each.0, each.1)))
+  plan_day(desk, day, Backlog(@waiting, desk.ticket_handle_seconds), limits)
 }

@@ -3,6 +3,7 @@ Shifts: 4, for 6:00 hours in all
 Service: 88.7% of calls answered within 20 s (target 80%)
 Understaffed: never
 Tickets: 0 waiting + 7 arrived - 3 completed = 4 carried forward
+With one fewer person: 71.2%
 
 Shift patterns
 Hours        Length  People
@@ -26,3 +27,7 @@ Time   Previous  Arrived  Completed  Carried
 09:00         0        2          0        2
 09:30         2        1          0        3
 10:00         3        4          3        4
+
+The day with one fewer person (for each pattern, the shift that's missed most)
+Hours        Shift  Service  More late calls  Minutes short  Tickets carried
+09:00-10:30      3    71.2%              6.1             45                7
