@@ -39,21 +39,48 @@ pub fn choose_shifts(rules: [ShiftRule], demand: Demand) -> List<Shift> {
 fn explore(problem: Problem, edit rng: Rng) -> Draft {
   var draft = Draft(problem), weights = Weights(problem)
   fill(edit draft, problem, weights, Round { measure: :per_hour, budget: none }, edit rng)
-  var best = draft, best_score = draft.score(problem)
+  var best = Best { draft, score: draft.score(problem) }
   for _ in 0..rounds(draft) {
-    measure = choose_measure(problem, best_score, edit rng)
+    measure = choose_measure(problem, best.score, edit rng)
+    var removed = List<Size>()
     for _ in 0..min(1 + rng.below(most_swapped), draft.shifts.size) {
-      _ = draft.remove(least_missed(draft, problem, weights, measure, edit rng))
+      index = least_missed(draft, problem, weights, measure, edit rng)
+      _ = draft.remove(index)
+      removed.push(index)
     }
 
-    budget = if best_score.meets_demand() { some(best_score.cost) } else { none }
+    kept = draft.shifts.size
+    budget = if best.score.meets_demand() { some(best.score.cost) } else { none }
     fill(edit draft, problem, weights, Round { measure, budget }, edit rng)
     score = draft.score(problem)
-    if score < best_score { (best, best_score) = (draft, score) }
+    best.follow(draft, score, Swap { removed, added: copy draft.shifts[kept..] })
     weights.raise(draft, problem, score)
   }
 
-  best
+  best.draft
+}
+
+// The best draft so far. Copying a large draft at every improvement takes minutes, so this catches
+// up by repeating the swaps that it has missed. Once a copy would be quicker, it stops noting them.
+data Best { draft: Draft, score: Score, missed: List<Swap>? = some([]) }
+
+data Swap { removed: List<Size>, added: List<Shift> }
+
+fn Best.follow(edit self, latest: Draft, score: Score, take swap: Swap) {
+  if @missed is some(swaps) and swaps.size > latest.shifts.size { @missed = none }
+  if edit @missed is some(swaps) { swaps.push(swap) }
+  if score >= @score { return }
+
+  @score = score
+  swaps = replace(edit @missed, some([])) else {
+    @draft = latest
+    return
+  }
+
+  for each in swaps {
+    for index in each.removed { _ = @draft.remove(index) }
+    for shift in each.added { @draft.add(shift) }
+  }
 }
 
 // Swaps a few shifts at a time, and undoes any swap that makes the plan worse. Where the limits

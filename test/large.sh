@@ -1,0 +1,14 @@
+#!/bin/sh
+# Plans two days for a desk that never closes and takes up to 10,000 calls in a half hour.
+set -eu
+
+awk 'BEGIN {
+  print "day,time,calls,tickets"
+  for (day = 1; day <= 2; day++)
+    for (i = 0; i < 48; i++)
+      printf "Day %d,%d:%02d,%d,500\n", day, i / 2, i % 2 * 30, 10000 - (i - 24) ^ 2 * 16
+}' > days.csv
+
+# Exit code 0 says that no period is understaffed, and that each day's backlog is in its limit.
+"$PROGRAM" days.csv "$(dirname "$0")/../examples/desk.json" --max-backlog 1000 > report
+[ "$(grep -c '^Understaffed: never$' report)" = 2 ]
