@@ -30,6 +30,7 @@ test "a day that no shift fits is shown as understaffed, and exits with 1" with 
     expect run.exit_code == 1
     expect run.stdout.starts_with("== Sat\u{fffd}, 23:30-00:30 ==\nShifts: 0,")
     expect run.stdout.contains("Understaffed: 60 minutes\n")
+    expect run.stdout.contains("Every permitted shift is longer than this day.\n")
     expect run.stdout.contains("Short\n23:30-00:30     2       0      2\n")
   })
 }

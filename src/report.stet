@@ -13,7 +13,7 @@ pub fn describe(desk: Desk, plan: Plan) -> Text {
   absences = absence.of_each_shift(plan)
   sections = [
     summary(desk, plan) + absence_summary(plan, absences),
-    patterns(plan),
+    patterns(desk, plan),
     timetable(plan),
     chart.draw(plan),
     understaffed(plan),
@@ -66,7 +66,11 @@ fn absence_summary(plan: Plan, absences: [Absence]) -> Text {
   "With one fewer person: {percent(worst)} to {percent(best)}, depending on the shift\n"
 }
 
-fn patterns(plan: Plan) -> Text {
+fn patterns(desk: Desk, plan: Plan) -> Text {
+  if desk.shifts.all(rule => rule.length.minutes > plan.day.minutes()) {
+    return "Every permitted shift is longer than this day.\n"
+  }
+
   if plan.duties.is_empty() { return "" }
   var rows: List<List<Text>> = [["Hours", "Length", "People"]]
   for span, duties in plan.duties.group_by(duty => duty.shift.span) {
