@@ -16,3 +16,27 @@
 5. No ticket is counted as done unless it has arrived and someone had the time to do it.
 6. Ticket work never takes someone whom the phones need.
 7. The number needed on the phones is the fewest that meets the answer target, by Erlang C.
+
+## Other rules
+- The answer target applies to every half hour, and not just to the day's average.
+- A half hour with no calls needs nobody on the phones.
+- A day is at most 24 hours with no gaps, and may pass midnight. A missing row is refused.
+- Each day is planned by itself, and no shift runs from one into the next. A desk that never closes
+  should begin its days at a handover time.
+- Shifts last at least half an hour. They start on a half hour, or end at closing time.
+- Breaks and ticket work keep to the longest step that divides a half hour and every length and
+  window in the desk's file. So rules in quarter hours give times in quarter hours.
+- A break's window has to leave some work before and after it. Two breaks may run back to back if
+  their windows allow it.
+- Tickets can be worked on from the start of the half hour in which they arrive.
+- Time on tickets is pooled, and work on an unfinished ticket is kept for the next half hour or day.
+- Once there are enough people on tickets to clear the backlog, the rest stay on the phones.
+- A shortage that can't be avoided is spread thinly, so two periods that are one short are preferred
+  to one that's two short.
+- When a shift goes unfilled, the other shifts and breaks stay put, and ticket work gives way to the
+  phones.
+- The service is 0% when the people on the phones can't keep up with the calls at all.
+- Percentages are rounded down.
+- The same input always gives the same plan.
+- Volumes may be separated by commas, semicolons or tabs, and extra columns are ignored. Fractions
+  take a point. An unknown name in the desk's file is refused.
