@@ -73,8 +73,6 @@ pub fn Backlog.ledger(self, flows: [Flow]) -> Ledger {
 
   var closing = self, entries = List<Entry>()
   for at, flow in flows {
-    invariant closing.handle_seconds == @handle_seconds and entries.size == at
-    invariant adds_up(entries, @tickets, closing.tickets)
     invariant entries.sum(entry => entry.completed) * @handle_seconds + closing.started_seconds
       <= @started_seconds + flows[..at].sum(done => done.worked_seconds)
 

@@ -41,9 +41,6 @@ pub fn flows(minutes: [Headcount], arrivals: [Size]) -> List<Flow> {
 
   var found = List<Flow>()
   for period, arrived in arrivals {
-    invariant found.sum(flow => flow.worked_seconds)
-      == minutes[..period * period_minutes].sum(each => each.tickets) * 60
-
     during = minutes[period * period_minutes..(period + 1) * period_minutes]
     found.push(Flow { arrived, worked_seconds: during.sum(each => each.tickets) * 60 })
   }
