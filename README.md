@@ -68,9 +68,9 @@ The backlog is carried from one day to the next.
   and within their windows. The check is proved to accept exactly those shifts.
 - Nobody is on tickets while the phones are short.
 
-**Only tested:** the Erlang C figures (against the textbook formula), the search and its limits on
-people and backlog, the figures for one fewer person, reading the files, carrying the backlog between
-days, and printing the report.
+**Only tested:** how many people are needed and the service that they give (against the textbook
+Erlang C formula), the search and its limits on people and backlog, the figures for one fewer person,
+reading the files, carrying the backlog between days, and printing the report.
 
 The search doesn't promise the best plan. It may use a few more hours than it has to, or show a small
 shortage under a very tight limit on people that another plan would avoid. Erlang C assumes that
