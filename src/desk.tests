@@ -20,6 +20,24 @@ test "the example is read" {
   expect desk.people_needed(Period { calls: 50.0, tickets: 0 }) == 14
 }
 
+fn need_for_50_calls(percent: Str, within_seconds: Int) -> Size {
+  desk =
+    parse(example_text().replace(": 20,", ": {within_seconds},").replace(": 80", ": {percent}"))
+  desk.people_needed(Period { calls: 50.0, tickets: 0 })
+}
+
+// In 20 seconds, 11 to 18 people answer 35%, 60%, 76%, 86%, 92%, 96%, 98% and 99% of these calls.
+test "the need follows the desk's percentage" {
+  expect ["30", "50", "80", "90", "98.5"].map(percent => need_for_50_calls(percent, 20))
+    == [11, 12, 14, 15, 18]
+}
+
+// To answer 80% of them, 11 people take 442 seconds, 12 take 146, 13 take 43 and 14 take none.
+test "the need follows the desk's time to answer" {
+  expect [442, 441, 146, 145, 43, 42, 0].map(seconds => need_for_50_calls("80", seconds))
+    == [11, 12, 12, 13, 13, 14, 14]
+}
+
 test "a misspelled name is refused" {
   expect refusal("breaks", "brakes").contains("line 9: the name at column 7 isn't allowed")
 }

@@ -35,6 +35,15 @@ test "a day that no shift fits is shown as understaffed, and exits with 1" with 
   })
 }
 
+test "the plan and its service follow the desk's target" with scenarios {
+  with_tool(() => {
+    write_file("strict", desk_json.replace(": 80", ": 95").replace(": 20", ": 5"))
+    report = run_command("day strict").stdout
+    expect report.contains(" answered within 5 s (target 95%)\n")
+    expect report.contains("\n09:00     20     6       6        0       0    98.3%    94.5%  ")
+  })
+}
+
 test "--max-people leaves the busiest half hour short" with scenarios {
   with_tool(() => {
     run = run_command("day desk --max-people 3")
