@@ -51,6 +51,10 @@ test "a target just short of 100% can be met" {
   expect desk.people_needed(Period { calls: 50.0, tickets: 0 }) < 60
 }
 
+test "a target that's too small for a float's share still needs enough people to keep up" {
+  expect need_for_50_calls("1e-323", 20) == 11
+}
+
 test "a handling time can't be zero" {
   expect refusal(each(": 360", ": 720"), ": 0").contains("handle_seconds")
 }

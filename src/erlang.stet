@@ -40,10 +40,13 @@ pub fn Queue.people_needed(self, target: F64) -> Size {
   require target < 1.0
 
   var blocking = 1.0, people = 0
-  while @service(people, blocking) < target {
+  while not meets(@service(people, blocking), target) {
     people += 1
     blocking = @next_blocking(people, blocking)
   }
 
   people
 }
+
+// Answering nothing is never enough, even if a tiny target has been rounded to 0.
+fn meets(share: F64, target: F64) -> Bool { share > 0.0 and share >= target }
