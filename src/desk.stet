@@ -1,7 +1,7 @@
 // The desk's settings: its handling times, its answer target and the shifts that it permits.
 import json { Json }
 import ./clock { Minutes, period_minutes }
-import ./erlang { Queue }
+import ./erlang { Queue, erlang_c }
 import ./volumes { Period }
 
 pub data Desk {
@@ -72,7 +72,30 @@ pub fn Desk.queue(self, period: Period) -> Queue {
   }
 }
 
+// The share of a half hour's calls that this many people answer in the desk's time. The claims go
+// by this and not by `queue`, so that they'd catch a slip there.
+pub spec fn Desk.answered(self, period: Period, people: Size) -> F64 {
+  erlang_c(period.calls, F64(@call_handle_seconds), F64(@answer_within_seconds), people)
+}
+
+pub spec fn Desk.is_enough(self, period: Period, people: Size) -> Bool {
+  @answered(period, people) > 0.0 and @answered(period, people) >= @answer_percent / 100.0
+}
+
+pub spec fn Desk.is_fewest(self, period: Period, people: Size) -> Bool {
+  @is_enough(period, people) and every fewer in 0..people { not @is_enough(period, fewer) }
+}
+
+// Whether these people have more time than the calls take, so that the queue doesn't keep growing.
+pub spec fn Desk.keeps_up(self, period: Period, people: Size) -> Bool {
+  period.calls == 0.0 or F64(people) > period.calls * F64(@call_handle_seconds) / 1800.0
+}
+
 // How many people have to be on the phones throughout this half hour.
 pub fn Desk.people_needed(self, period: Period) -> Size {
+  claim @is_fewest(period, result)
+  claim @keeps_up(period, result)
+  claim (result == 0) == (period.calls == 0.0)
+
   @queue(period).people_needed(@answer_percent / 100.0)
 }

@@ -33,6 +33,12 @@ pub fn plan_day(desk: Desk, day: Day, opening: Backlog, limits: Limits) -> Plan 
   claim result.minutes.size == day.periods.size * period_minutes
   claim every duty in result.duties { is_permitted(duty.shift, desk.shifts, result.minutes.size) }
   claim every minute, headcount in result.minutes { is_counted(headcount, result.duties, minute) }
+  claim every minute, headcount in result.minutes {
+    period = day.periods[minute / period_minutes]
+    desk.is_fewest(period, headcount.need) and desk.keeps_up(period, headcount.need)
+  }
+
+  claim result.service.follows(desk, day, result.duties.size)
   claim every each in result.minutes { each.tickets == 0 or each.phones >= each.need }
   claim misses_no_shortage(result.shortfalls, result.minutes)
   claim every shortfall in result.shortfalls { is_real(shortfall, result.minutes) }

@@ -8,7 +8,20 @@ pub type Service { periods: List<PeriodService> }
 // `levels` has the share that's answered in time, by the number of people on the phones.
 type PeriodService { calls: F64, levels: List<F64> }
 
+// Whether it has the desk's Erlang C figure for each half hour and each number of people.
+pub spec fn Service.follows(self, desk: Desk, day: Day, most_people: Size) -> Bool {
+  @periods.size == day.periods.size and every i, period in @periods {
+    identical(period.calls, day.periods[i].calls)
+      and period.levels.size == most_people + 1
+      and every people, level in period.levels {
+        identical(level, desk.answered(day.periods[i], people))
+      }
+  }
+}
+
 pub fn Service.new(desk: Desk, day: Day, most_people: Size) -> Service {
+  claim result.follows(desk, day, most_people)
+
   periods = day.periods.map(period => PeriodService {
     calls: period.calls,
     levels: desk.queue(period).service_levels(most_people),
