@@ -1,5 +1,5 @@
 // Puts the steps together, from a day's volumes to its plan.
-import ./backlog { Backlog, Ledger, adds_up }
+import ./backlog { Backlog, Ledger, adds_up, completes_none_early }
 import ./clock { period_minutes }
 import ./coverage { Duty, Headcount, Shortfall, is_counted, is_real, misses_no_shortage }
 import ./desk { Desk }
@@ -7,7 +7,7 @@ import ./draft { Demand, Limits }
 import ./search
 import ./service { Service }
 import ./shifts { is_permitted }
-import ./ticket_work
+import ./ticket_work { work_done }
 import ./volumes { Day }
 
 pub data Plan {
@@ -47,6 +47,12 @@ pub fn plan_day(desk: Desk, day: Day, opening: Backlog, limits: Limits) -> Plan 
   claim adds_up(result.ledger.entries, opening.tickets, result.ledger.closing.tickets)
   claim result.ledger.entries.sum(entry => entry.completed) * opening.handle_seconds
     <= opening.started_seconds + result.minutes.sum(each => each.tickets) * 60
+  claim result.ledger.follows(opening, work_done(result.minutes, day.arrivals()))
+  claim completes_none_early(
+    result.ledger.entries,
+    opening,
+    work_done(result.minutes, day.arrivals()),
+  )
 
   need = day.periods.map(period => desk.people_needed(period))
   arrivals = day.arrivals()

@@ -1,5 +1,5 @@
 // Gives the tickets to people whom the phones can spare.
-import ./backlog { Backlog, Flow }
+import ./backlog { Backlog, Flow, Work, work_in }
 import ./clock { period_minutes }
 import ./coverage { Duty, Headcount }
 import ./shifts { Shift, Span }
@@ -32,11 +32,22 @@ fn smallest_crew(spare: [Size], work_seconds: Int) -> Size {
   low
 }
 
+// Each half hour's arrivals, and the time that everyone spent on tickets in just that half hour.
+pub spec fn work_done(minutes: [Headcount], arrivals: [Size]) -> [Work] {
+  require minutes.size == arrivals.size * period_minutes
+
+  range_list(0, arrivals.size).map(period => {
+    during = minutes[period * period_minutes..(period + 1) * period_minutes]
+    Work { arrived: arrivals[period], seconds: during.sum(each => each.tickets) * 60 }
+  })
+}
+
 // The ledger's input for each half hour, given the people on tickets in each minute.
 pub fn flows(minutes: [Headcount], arrivals: [Size]) -> List<Flow> {
   require minutes.size == arrivals.size * period_minutes
   claim result.size == arrivals.size
   claim every period, flow in result { flow.arrived == arrivals[period] }
+  claim work_in(result) == work_done(minutes, arrivals)
   claim result.sum(flow => flow.worked_seconds) == minutes.sum(each => each.tickets) * 60
 
   var found = List<Flow>()
