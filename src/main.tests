@@ -64,14 +64,64 @@ test "--max-backlog adds shifts, but the phones come first" with scenarios {
   })
 }
 
+fn lines_starting(run: CommandResult, start: Str) -> List<Text> {
+  run.stdout.lines().filter(line => line.starts_with(start)).map(line => "{line}")
+}
+
 test "the backlog starts at --backlog, and is carried from day to day" with scenarios {
   with_tool(() => {
     write_file("week", "day,time,calls,tickets\nMon,09:00,0,3\nTue,09:00,0,4")
-    lines = run_command("week desk --backlog 10").stdout.lines().map(line => "{line}")
-    expect lines.filter(line => line.starts_with("Tickets:")) == [
+    expect lines_starting(run_command("week desk --backlog 10"), "Tickets:") == [
       "Tickets: 10 waiting + 3 arrived - 0 completed = 13 carried forward",
       "Tickets: 13 waiting + 4 arrived - 0 completed = 17 carried forward",
     ]
+  })
+}
+
+// Plans days of one half hour, each given as its calls and tickets, with one person at most.
+// A ticket takes 45 minutes.
+fn run_short_days(days: [(Int, Int)], options: Str) -> CommandResult {
+  write_file(
+    "slow",
+    `{"call_handle_seconds": 180, "ticket_handle_seconds": 2700, "answer_percent": 80, `
+      + `"answer_within_seconds": 20, "shifts": [{"length": "0:30", "max_people": 1}]}`,
+  )
+  var rows = "day,time,calls,tickets\n"
+  for day, (calls, tickets) in days { rows.add("{day},09:00,{calls},{tickets}\n") }
+  write_file("days", rows)
+  run_command("days slow {options}")
+}
+
+test "a ticket takes the desk's time, and unfinished work goes on the next day" with scenarios {
+  with_tool(() => {
+    run = run_short_days([(0, 1), (0, 0), (0, 0)], "--backlog 1 --max-backlog 0")
+    expect lines_starting(run, "Tickets:") == [
+      "Tickets: 1 waiting + 1 arrived - 0 completed = 2 carried forward, which is 2 over the limit",
+      "Tickets: 2 waiting + 0 arrived - 1 completed = 1 carried forward, which is 1 over the limit",
+      "Tickets: 1 waiting + 0 arrived - 1 completed = 0 carried forward",
+    ]
+  })
+}
+
+test "one understaffed day exits with 1, wherever it comes" with scenarios {
+  busy = each(0..3)
+  with_tool(() => {
+    var days = [(1, 0), (1, 0), (1, 0)]
+    expect run_short_days(days, "").exit_code == 0
+    days[busy] = (5, 0)
+    run = run_short_days(days, "")
+    expect run.exit_code == 1
+    expect lines_starting(run, "Understaffed:") == List.filled_by(
+      3,
+      day => "Understaffed: {if day == busy { "30 minutes" } else { "never" }}",
+    )
+  })
+}
+
+test "a day over the backlog's limit exits with 1, though the next catches up" with scenarios {
+  with_tool(() => {
+    expect run_short_days([(0, 1), (0, 0)], "--max-backlog 0").exit_code == 1
+    expect run_short_days([(0, 1), (0, 0)], "--max-backlog 1").exit_code == 0
   })
 }
 

@@ -26,5 +26,11 @@ expect_text out 'Understaffed: never'
 expect_exit 2 "$PROGRAM" missing "$examples/desk.json"
 expect_text err 'no such file or folder'
 
+# Where there's a device that's always full, a report that's sent to it is lost.
+if [ -c /dev/full ]; then
+  expect_exit 3 sh -c '"$@" > /dev/full' sh "$PROGRAM" "$examples/monday.csv" "$examples/desk.json"
+  expect_text err 'the report is incomplete'
+fi
+
 expect_exit 0 "$PROGRAM" --help
 expect_text out usage
