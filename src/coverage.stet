@@ -95,6 +95,7 @@ pub spec fn is_real(shortfall: Shortfall, minutes: [Headcount]) -> Bool {
 pub fn shortfalls(minutes: [Headcount]) -> List<Shortfall> {
   claim misses_no_shortage(result, minutes)
   claim every shortfall in result { is_real(shortfall, minutes) }
+  claim result.is_empty() == every each in minutes { each.phones >= each.need }
 
   var found = List<Shortfall>(), start = 0
   while start < minutes.size {

@@ -3,11 +3,11 @@ import cli
 import io
 import system
 import ./backlog { Backlog }
-import ./desk { People }
+import ./desk { Desk, People }
 import ./draft { Limits, default_people }
-import ./plan
+import ./plan { plan_day }
 import ./report
-import ./volumes
+import ./volumes { Day }
 
 // Plans help desk shifts and breaks from call and ticket volumes.
 data Options {
@@ -38,11 +38,42 @@ fn run(options: Options) -> Bool {
   }
 
   settings = desk.parse(desk_text) catch e { fail Failure.bad_input("{options.desk.text()}: {e}") }
+  print_plans(settings, days, options)
+}
+
+// Plans and prints one day at a time, and returns whether every plan meets its targets.
+fn print_plans(settings: Desk, days: [Day], options: Options) -> Bool {
+  // Every day is planned once and in order, by the manager's settings and limits.
+  claim if succeeds { plan_day.calls.size == days.size }
+  claim before plan_day(used, day, _, limits) {
+    identical(used, settings)
+      and plan_day.calls.size < days.size
+      and identical(day, days[plan_day.calls.size])
+      and limits.people == options.max_people
+      and limits.backlog == options.max_backlog
+  }
+
+  // A day opens with just what the last one closed with, including its unfinished work.
+  claim before plan_day(_, _, opening, _) {
+    (plan_day never called and opening.tickets == options.backlog and opening.started_seconds == 0)
+      or (last plan_day returned previous and opening == previous.ledger.closing)
+  }
+
+  claim if succeeds {
+    result == every plan_day(_, _, _, _) returned planned { planned.is_on_target() }
+  }
+
+  // Each plan goes to the report as it is.
+  claim if succeeds { report.describe.calls.size == days.size }
+  claim before report.describe(used, shown) {
+    identical(used, settings) and last plan_day returned planned and identical(shown, planned)
+  }
+
   limits = Limits { people: options.max_people, backlog: options.max_backlog }
   var meets_targets = true, waiting = Backlog(options.backlog, settings.ticket_handle_seconds)
   io.with_stdout(print => {
     for index, day in days {
-      planned = plan.plan_day(settings, day, waiting, limits)
+      planned = plan_day(settings, day, waiting, limits)
       waiting = planned.ledger.closing
       if not planned.meets_targets() { meets_targets = false }
       if index > 0 { print("\n") }
@@ -60,6 +91,10 @@ fn report_error(exit_code: u8, message: Str) -> u8 {
 }
 
 fn main() -> u8 {
+  claim every print_plans(_, _, _) returned on_target {
+    result == if on_target { 0 } else { 1 }
+  }
+
   options = cli.read<Options>("shift-shapes") catch e { return cli.report(e) }
   meets_targets = run(options) catch failure {
     return match failure {

@@ -21,6 +21,12 @@ pub data Plan {
   limits: Limits,
 }
 
+// No minute is understaffed, and the backlog is within any limit.
+pub spec fn Plan.is_on_target(self) -> Bool {
+  (every each in @minutes { each.phones >= each.need })
+    and if @limits.backlog is some(limit) { @ledger.closing.tickets <= limit }
+}
+
 pub fn Plan.meets_targets(self) -> Bool { @shortfalls.is_empty() and @tickets_over_limit() == 0 }
 
 pub fn Plan.tickets_over_limit(self) -> Int {
@@ -30,6 +36,8 @@ pub fn Plan.tickets_over_limit(self) -> Int {
 pub fn Plan.late_calls(self) -> F64 { @service.late_calls(@minutes.map(each => each.phones)) }
 
 pub fn plan_day(desk: Desk, day: Day, opening: Backlog, limits: Limits) -> Plan {
+  proved require opening.handle_seconds == desk.ticket_handle_seconds
+  claim identical(result.day, day) and result.opening == opening and result.limits == limits
   claim result.minutes.size == day.periods.size * period_minutes
   claim every duty in result.duties { is_permitted(duty.shift, desk.shifts, result.minutes.size) }
   claim every minute, headcount in result.minutes { is_counted(headcount, result.duties, minute) }
@@ -42,6 +50,7 @@ pub fn plan_day(desk: Desk, day: Day, opening: Backlog, limits: Limits) -> Plan 
   claim every each in result.minutes { each.tickets == 0 or each.phones >= each.need }
   claim misses_no_shortage(result.shortfalls, result.minutes)
   claim every shortfall in result.shortfalls { is_real(shortfall, result.minutes) }
+  claim result.meets_targets() == result.is_on_target()
   claim result.ledger.entries.size == day.periods.size
   claim every i, entry in result.ledger.entries { entry.arrived == day.periods[i].tickets }
   claim adds_up(result.ledger.entries, opening.tickets, result.ledger.closing.tickets)
