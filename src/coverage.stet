@@ -15,6 +15,10 @@ pub spec fn is_working(duty: Duty, minute: Int) -> Bool {
   duty.shift.span.start <= minute < duty.shift.span.end and not is_within(duty.shift.breaks, minute)
 }
 
+pub spec fn is_on_break(duty: Duty, minute: Int) -> Bool {
+  duty.shift.span.start <= minute < duty.shift.span.end and is_within(duty.shift.breaks, minute)
+}
+
 pub spec fn is_on_phones(duty: Duty, minute: Int) -> Bool {
   is_working(duty, minute) and not is_within(duty.ticket_work, minute)
 }
@@ -26,6 +30,7 @@ pub spec fn is_on_tickets(duty: Duty, minute: Int) -> Bool {
 pub fn Duty.activity(self, minute: Int) -> Activity {
   claim (result == :phones) == is_on_phones(self, minute)
   claim (result == :tickets) == is_on_tickets(self, minute)
+  claim (result == :on_break) == is_on_break(self, minute)
 
   if not @shift.span.covers(minute) { return :off }
   if @shift.breaks.any(span => span.covers(minute)) { return :on_break }
@@ -43,6 +48,7 @@ pub fn Headcount.spare(self) -> Size { max(@phones + @tickets - @need, 0) }
 pub spec fn is_counted(headcount: Headcount, duties: [Duty], minute: Int) -> Bool {
   headcount.phones == duties.count(duty => is_on_phones(duty, minute))
     and headcount.tickets == duties.count(duty => is_on_tickets(duty, minute))
+    and headcount.breaks == duties.count(duty => is_on_break(duty, minute))
 }
 
 fn count_minute(duties: [Duty], minute: Int, need: Size) -> Headcount {
@@ -92,8 +98,13 @@ pub spec fn is_real(shortfall: Shortfall, minutes: [Headcount]) -> Bool {
     }
 }
 
+// None starts before the last has ended, so no minute is listed twice.
+pub spec fn are_in_order(found: [Shortfall]) -> Bool {
+  every i in 1..found.size { found[i - 1].span.end <= found[i].span.start }
+}
+
 pub fn shortfalls(minutes: [Headcount]) -> List<Shortfall> {
-  claim misses_no_shortage(result, minutes)
+  claim misses_no_shortage(result, minutes) and are_in_order(result)
   claim every shortfall in result { is_real(shortfall, minutes) }
   claim result.is_empty() == every each in minutes { each.phones >= each.need }
 

@@ -1,7 +1,9 @@
 // Puts the steps together, from a day's volumes to its plan.
 import ./backlog { Backlog, Ledger, adds_up, completes_none_early }
 import ./clock { period_minutes }
-import ./coverage { Duty, Headcount, Shortfall, is_counted, is_real, misses_no_shortage }
+import ./coverage {
+  Duty, Headcount, Shortfall, are_in_order, is_counted, is_real, misses_no_shortage,
+}
 import ./desk { Desk }
 import ./draft { Demand, Limits }
 import ./search
@@ -39,21 +41,32 @@ pub fn plan_day(desk: Desk, day: Day, opening: Backlog, limits: Limits) -> Plan 
   proved require opening.handle_seconds == desk.ticket_handle_seconds
   claim identical(result.day, day) and result.opening == opening and result.limits == limits
   claim result.minutes.size == day.periods.size * period_minutes
+
+  // These two hold because they're checked on every call.
   claim every duty in result.duties { is_permitted(duty.shift, desk.shifts, result.minutes.size) }
+  claim every each in result.minutes { each.tickets == 0 or each.phones >= each.need }
+
+  // Nobody who's on a break or on tickets is counted as being on the phones.
   claim every minute, headcount in result.minutes { is_counted(headcount, result.duties, minute) }
+
+  // The service and the need come from each half hour's calls and the desk's target.
+  claim result.service.follows(desk, day, result.duties.size)
   claim every minute, headcount in result.minutes {
     period = day.periods[minute / period_minutes]
     desk.is_fewest(period, headcount.need) and desk.keeps_up(period, headcount.need)
   }
 
-  claim result.service.follows(desk, day, result.duties.size)
-  claim every each in result.minutes { each.tickets == 0 or each.phones >= each.need }
-  claim misses_no_shortage(result.shortfalls, result.minutes)
+  // Every understaffed period is listed, and makes the plan miss its targets.
+  claim misses_no_shortage(result.shortfalls, result.minutes) and are_in_order(result.shortfalls)
   claim every shortfall in result.shortfalls { is_real(shortfall, result.minutes) }
   claim result.meets_targets() == result.is_on_target()
+
+  // Tickets carried forward equal the previous backlog plus arrivals minus completions.
   claim result.ledger.entries.size == day.periods.size
   claim every i, entry in result.ledger.entries { entry.arrived == day.periods[i].tickets }
   claim adds_up(result.ledger.entries, opening.tickets, result.ledger.closing.tickets)
+
+  // A ticket is completed just when its work is done, and what's unfinished is handed on.
   claim result.ledger.entries.sum(entry => entry.completed) * opening.handle_seconds
     <= opening.started_seconds + result.minutes.sum(each => each.tickets) * 60
   claim result.ledger.follows(opening, work_done(result.minutes, day.arrivals()))
