@@ -1,20 +1,8 @@
+import ./samples { textbook_service }
+
 type Calls = Int where 1 <= it <= 150
 type Seconds = Int where 1 <= it <= 900
 type Percent = Int where 1 <= it <= 99
-
-// Erlang C as textbooks write it, with powers and factorials.
-fn textbook_service(calls: Int, handle: Int, within: Int, people: Int) -> F64 {
-  load = F64(calls * handle) / 1800.0
-  if F64(people) <= load { return 0.0 }
-  var below = 0.0, factorial = 1.0
-  for k in 0..people {
-    below += load.pow(F64(k)) / factorial
-    factorial *= F64(k + 1)
-  }
-
-  top = load.pow(F64(people)) / factorial * F64(people) / (F64(people) - load)
-  1.0 - top / (below + top) * ((load - F64(people)) * F64(within) / F64(handle)).exp()
-}
 
 test "the usual worked example: 100 calls of 3 minutes, 80% in 20 seconds" {
   queue = Queue { calls: 100.0, handle_seconds: 180, within_seconds: 20 }

@@ -1,6 +1,6 @@
 // The proofs stop at the plan, so these tests read the printed report back, as a manager would.
 import ./draft { Limits }
-import ./samples { Few, Scene, desk_with }
+import ./samples { Few, Scene }
 
 // The cells of each row in the table under this heading. Cells are at least two spaces apart.
 fn table_rows(report: Str, heading: Str) -> List<List<Text>> {
@@ -19,7 +19,7 @@ fn includes(cell: Str, time: Str) -> Bool {
 
 test "the chart and the understaffed periods agree with the shifts" (scene: Scene, people: Few?) {
   plan = scene.plan(Limits { people: people else 1000 })
-  report = describe(desk_with(scene.kinds.map(kind => kind.rule())), plan)
+  report = describe(scene.desk(), plan)
   shifts = table_rows(report, "Each shift")
   chart_rows = table_rows(report, "Coverage")
   short_rows = table_rows(report, "Understaffed periods")
@@ -31,7 +31,8 @@ test "the chart and the understaffed periods agree with the shifts" (scene: Scen
     breaks = present.count(row => includes(row[2], time))
     on_tickets = present.count(row => includes(row[3], time))
     phones = present.size - breaks - on_tickets
-    need = desk_with([scene.kinds[0].rule()]).people_needed(plan.day.periods[minute / 30])
+    need = scene.desk().people_needed(plan.day.periods[minute / 30])
+    expect scene.is_need(minute, need)
 
     // Only a half hour's first row has a cell for calls.
     row = chart_rows.last_where(each => each[0] <= time) else panic("the chart starts late")
@@ -44,7 +45,7 @@ test "the chart and the understaffed periods agree with the shifts" (scene: Scen
 }
 
 test "the printed ledger adds up" (scene: Scene, limit: Few?) {
-  desk = desk_with(scene.kinds.map(kind => kind.rule()))
+  desk = scene.desk()
   rows = table_rows(describe(desk, scene.plan(Limits { backlog: limit })), "Ticket backlog")
   expect rows.size == scene.volumes.size
   var backlog = Int(scene.waiting)

@@ -1,4 +1,4 @@
-// Inputs that several modules' tests share.
+// Inputs and a reference formula that several modules' tests share.
 import ./backlog { Backlog }
 import ./desk { BreakRule, Desk, Hours, ShiftRule }
 import ./draft { Limits }
@@ -59,15 +59,66 @@ pub fn day_with(volumes: [(Int, Int)]) -> Day {
   Day { name: "", opens: 540, periods }
 }
 
+// Erlang C as textbooks write it, with powers and factorials.
+pub fn textbook_service(calls: Int, handle: Int, within: Int, people: Int) -> F64 {
+  load = F64(calls * handle) / 1800.0
+  if F64(people) <= load { return 0.0 }
+  var below = 0.0, factorial = 1.0
+  for k in 0..people {
+    below += load.pow(F64(k)) / factorial
+    factorial *= F64(k + 1)
+  }
+
+  top = load.pow(F64(people)) / factorial * F64(people) / (F64(people) - load)
+  1.0 - top / (below + top) * ((load - F64(people)) * F64(within) / F64(handle)).exp()
+}
+
 pub type Few = Int where 0 <= it <= 9
 type SomeCalls = Int where 0 <= it <= 25
 type SomeVolumes = List<(SomeCalls, Few)> where 1 <= it.size <= 8
+type CallSeconds = Int where 1 <= it <= 400
+type TicketSeconds = Int where 1 <= it <= 1200
+type Percent = Int where 1 <= it <= 99
 
 // A whole input, for tests to generate.
-pub data Scene { kinds: Kinds, volumes: SomeVolumes, waiting: Few }
+pub data Scene {
+  kinds: Kinds,
+  volumes: SomeVolumes,
+  waiting: Few,
+  call_seconds: CallSeconds,
+  ticket_seconds: TicketSeconds,
+  percent: Percent,
+  within_seconds: u8,
+}
+
+pub fn Scene.desk(self) -> Desk {
+  Desk {
+    call_handle_seconds: @call_seconds,
+    ticket_handle_seconds: @ticket_seconds,
+    answer_percent: F64(@percent),
+    answer_within_seconds: @within_seconds,
+    shifts: @kinds.map(kind => kind.rule()),
+  }
+}
+
+// The share of this minute's calls that are answered in time, by the textbook.
+pub fn Scene.answered(self, minute: Int, phones: Int) -> F64 {
+  calls = @volumes[minute / 30].0
+  if calls == 0 {
+    1.0
+  } else {
+    textbook_service(calls, @call_seconds, @within_seconds, phones)
+  }
+}
+
+// Where some people meet the target exactly, rounding decides whether they're enough.
+pub fn Scene.is_need(self, minute: Int, need: Int) -> Bool {
+  target = F64(@percent) / 100.0
+  @answered(minute, need) > target - 1e-9
+    and (need == 0 or @answered(minute, need - 1) < target + 1e-9)
+}
 
 pub fn Scene.plan(self, limits: Limits) -> Plan {
-  desk = desk_with(@kinds.map(kind => kind.rule()))
   day = day_with(@volumes.map(each => (each.0, each.1)))
-  plan_day(desk, day, Backlog(@waiting, desk.ticket_handle_seconds), limits)
+  plan_day(@desk(), day, Backlog(@waiting, @ticket_seconds), limits)
 }
