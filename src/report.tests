@@ -1,6 +1,7 @@
 // The proofs stop at the plan, so these tests read the printed report back, as a manager would.
+import ./backlog { Backlog }
 import ./draft { Limits }
-import ./samples { Few, Scene }
+import ./samples { Few, Scene, day_with, desk_with, rule }
 
 // The cells of each row in the table under this heading. Cells are at least two spaces apart.
 fn table_rows(report: Str, heading: Str) -> List<List<Text>> {
@@ -54,4 +55,113 @@ test "the printed ledger adds up" (scene: Scene, limit: Few?) {
     backlog += number(row[2]) - number(row[3])
     expect number(row[4]) == backlog and backlog >= 0
   }
+}
+
+// Whether a cell such as "79.9%" is this share, rounded down.
+fn shows(cell: Str, share: F64) -> Bool {
+  printed = cell.strip_suffix("%")?.to_float() else return false
+  printed - 1e-6 < share * 100.0 < printed + 0.1 + 1e-6
+}
+
+// How many of these printed shifts are at work in each minute, whether on the phones or on tickets.
+fn at_work(plan: Plan, shifts: [List<Text>]) -> List<Int> {
+  List.filled_by(plan.day.minutes(), minute => {
+    time = plan.day.time(minute)
+    shifts.count(row => includes(row[1], time) and not includes(row[2], time))
+  })
+}
+
+data Outcome { late_calls: F64, short_minutes: Int, tickets_carried: Int }
+
+// A plain model of the day that so many people at work would have. It takes only the need from the
+// plan. In each half hour, the crew on tickets grows until it would clear them or nobody is spare.
+fn outcome(scene: Scene, plan: Plan, working: [Int]) -> Outcome {
+  var late_calls = 0.0, short_minutes = 0, seconds_left = scene.waiting * scene.ticket_seconds
+  for period, (calls, arrived) in scene.volumes {
+    start = period * 30
+    need = plan.minutes[start].need
+    during = working[start..start + 30]
+    seconds_left += arrived * scene.ticket_seconds
+    var crew = 0
+    while seconds_left > 0 and during.any(people => people > need + crew) {
+      seconds_left = max(seconds_left - 60 * during.count(people => people > need + crew), 0)
+      crew += 1
+    }
+
+    for people in during {
+      phones = if people < need { people } else { max(people - crew, need) }
+      late_calls += F64(calls) / 30.0 * (1.0 - scene.answered(start, phones))
+      if people < need { short_minutes += 1 }
+    }
+  }
+
+  Outcome {
+    late_calls,
+    short_minutes,
+    tickets_carried: seconds_left.ceil_div(scene.ticket_seconds),
+  }
+}
+
+fn Outcome.service(self, scene: Scene) -> F64? {
+  calls = scene.volumes.sum(each => each.0)
+  if calls == 0 { none } else { 1.0 - @late_calls / F64(calls) }
+}
+
+// The rest of the line that starts with this label.
+fn summary_line(report: Str, label: Str) -> Text? {
+  line = try report.lines().first_where(each => each.starts_with("{label}: "))
+  "{line[label.size + 2..]}"
+}
+
+test "the loss with one fewer person runs from the shift that's missed most to the least" {
+  desk = desk_with([rule(30, [])])
+  report =
+    describe(desk, plan.plan_day(desk, day_with([(20, 0), (5, 0)]), Backlog(0, 600), Limits {}))
+
+  // Four people answer 86.1% of the 20 calls and three 60.2%. Two answer 91.5% of the 5 and one
+  // 52.7%.
+  expect summary_line(report, "With one fewer person") == "66.4% to 79.3%, depending on the shift"
+  expect table_rows(report, "The day with one fewer").map(row => row.join(" "))
+    == ["09:00-09:30 1 66.4% 5.2 30 0", "09:30-10:00 5 79.3% 1.9 30 0"]
+}
+
+test "one fewer person is the day without a printed shift" (
+  scene: Scene,
+  people: Few?,
+  limit: Few?,
+) {
+  plan = scene.plan(Limits { people: people else 1000, backlog: limit })
+  report = describe(scene.desk(), plan)
+  shifts = table_rows(report, "Each shift")
+  everyone = at_work(plan, shifts)
+  as_planned = outcome(scene, plan, everyone)
+  without = shifts.map(row => {
+    absent = at_work(plan, [row])
+    outcome(scene, plan, List.filled_by(everyone.size, minute => everyone[minute] - absent[minute]))
+  })
+
+  rows = table_rows(report, "The day with one fewer")
+  expect rows.map(row => row[0]) == table_rows(report, "Shift patterns").map(row => row[0])
+  for row in rows {
+    named = number(row[1]) - 1
+    lost = without[named]
+    expect shifts[named][1] == row[0]
+    expect if lost.service(scene) is some(share) { shows(row[2], share) } else { row[2] == "-" }
+    more_late = lost.late_calls - as_planned.late_calls
+    expect row[3].to_float() is some(printed) and (printed - more_late).abs() < 0.05 + 1e-6
+    expect number(row[4]) == lost.short_minutes and number(row[5]) == lost.tickets_carried
+    for index, other in without {
+      expect shifts[index][1] != row[0] or other.late_calls < lost.late_calls + 1e-6
+    }
+  }
+
+  shares = without.filter_map(each => each.service(scene)).sorted_by(share => share)
+  line = summary_line(report, "With one fewer person") else {
+    expect shares.is_empty()
+    return
+  }
+
+  (worst, best) = line.trim_suffix(", depending on the shift").cut_text(" to ")
+  expect shows(worst, shares[0]) and shows(best else worst, shares[shares.size - 1])
+  expect best != worst
 }
