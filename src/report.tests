@@ -2,6 +2,7 @@
 import ./backlog { Backlog }
 import ./draft { Limits }
 import ./samples { Few, Scene, day_with, desk_with, rule }
+import ./shifts { Shift }
 
 // The cells of each row in the table under this heading. Cells are at least two spaces apart.
 fn table_rows(report: Str, heading: Str) -> List<List<Text>> {
@@ -16,6 +17,12 @@ fn number(cell: Str) -> Int { cell.to_int() else panic("expected a number") }
 // Whether a cell such as "09:00-09:15 10:00-10:15" includes this time. No scene reaches midnight.
 fn includes(cell: Str, time: Str) -> Bool {
   cell != "-" and cell.words().any(span => span[..5] <= time < span[6..])
+}
+
+// Whether a cell such as "79.9%" is this share, rounded down.
+fn shows(cell: Str, share: F64) -> Bool {
+  printed = cell.strip_suffix("%")?.to_float() else return false
+  printed - 1e-6 < share * 100.0 < printed + 0.1 + 1e-6
 }
 
 test "the chart and the understaffed periods agree with the shifts" (scene: Scene, people: Few?) {
@@ -37,8 +44,21 @@ test "the chart and the understaffed periods agree with the shifts" (scene: Scen
 
     // Only a half hour's first row has a cell for calls.
     row = chart_rows.last_where(each => each[0] <= time) else panic("the chart starts late")
-    counts = row[if row[0] == plan.day.time(minute / 30 * 30) { 2 } else { 1 }..][..4]
-    expect counts.map(cell => number(cell)) == [need, phones, on_tickets, breaks]
+    calls = scene.volumes[minute / 30].0
+    is_first = row[0] == plan.day.time(minute / 30 * 30)
+    expect not is_first or number(row[1]) == calls
+    cells = row[if is_first { 2 } else { 1 }..]
+    expect cells[..4].map(cell => number(cell)) == [need, phones, on_tickets, breaks]
+    for fewer, cell in cells[4..6] {
+      is_known = calls > 0 and phones >= fewer
+      expect if is_known {
+        shows(cell, scene.answered(minute, phones - fewer))
+      } else {
+        cell == "-"
+      }
+    }
+
+    expect cells[6..].any(bar => bar.contains("!")) == (phones < need)
 
     listed = short_rows.filter(each => includes(each[0], time)).map(each => each[1..].join(" "))
     expect listed == if phones < need { ["{need} {phones} {need - phones}"] } else { [] }
@@ -57,10 +77,60 @@ test "the printed ledger adds up" (scene: Scene, limit: Few?) {
   }
 }
 
-// Whether a cell such as "79.9%" is this share, rounded down.
-fn shows(cell: Str, share: F64) -> Bool {
-  printed = cell.strip_suffix("%")?.to_float() else return false
-  printed - 1e-6 < share * 100.0 < printed + 0.1 + 1e-6
+test "the printed completions are what the printed ticket work gets done" (
+  scene: Scene,
+  limit: Few?,
+) {
+  plan = scene.plan(Limits { backlog: limit })
+  report = describe(scene.desk(), plan)
+  shifts = table_rows(report, "Each shift")
+  var waiting = List.filled(scene.waiting, Int(scene.ticket_seconds))  // Each one's seconds left.
+  for period, row in table_rows(report, "Ticket backlog") {
+    waiting.grow_by(scene.volumes[period].1, scene.ticket_seconds)
+    var seconds = 0
+    for minute in period * 30..(period + 1) * 30 {
+      time = plan.day.time(minute)
+      seconds += 60 * shifts.count(shift => includes(shift[3], time))
+    }
+
+    for edit left in waiting {
+      spent = min(left, seconds)
+      left -= spent
+      seconds -= spent
+    }
+
+    expect row[0] == plan.day.time(period * 30)
+      and number(row[3]) == waiting.count(left => left == 0)
+    waiting.retain(left => left > 0)
+  }
+}
+
+// Reads a cell such as "09:00-09:15 10:00-10:15", as minutes since a scene's desk opened.
+fn spans(cell: Str) -> List<Span> {
+  if cell == "-" { return [] }
+  cell.words().map(span => Span {
+    start: (number(span[..2]) - 9) * 60 + number(span[3..5]),
+    end: (number(span[6..8]) - 9) * 60 + number(span[9..]),
+  })
+}
+
+test "each printed shift is permitted, and is counted in its own pattern" (scene: Scene) {
+  desk = scene.desk()
+  report = describe(desk, scene.plan(Limits {}))
+  shifts = table_rows(report, "Each shift")
+  for row in shifts {
+    expect any index in 0..desk.shifts.size {
+      Shift { rule: index, span: spans(row[1])[0], breaks: spans(row[2]) }.follows(
+        desk.shifts,
+        scene.volumes.size * 30,
+      )
+    }
+  }
+
+  for pattern in table_rows(report, "Shift patterns") {
+    expect clock.parse(pattern[1]) == spans(pattern[0])[0].length()
+    expect number(pattern[2]) == shifts.count(row => row[1] == pattern[0])
+  }
 }
 
 // How many of these printed shifts are at work in each minute, whether on the phones or on tickets.
@@ -111,6 +181,45 @@ fn Outcome.service(self, scene: Scene) -> F64? {
 fn summary_line(report: Str, label: Str) -> Text? {
   line = try report.lines().first_where(each => each.starts_with("{label}: "))
   "{line[label.size + 2..]}"
+}
+
+test "the summary agrees with the printed shifts" (scene: Scene, people: Few?, limit: Few?) {
+  plan = scene.plan(Limits { people: people else 1000, backlog: limit })
+  report = describe(scene.desk(), plan)
+  shifts = table_rows(report, "Each shift")
+  day = outcome(scene, plan, at_work(plan, shifts))
+  hours = length_text(shifts.sum(row => spans(row[1])[0].length()))
+  expect summary_line(report, "Shifts") == "{shifts.size}, for {hours} hours in all"
+
+  short = day.short_minutes
+  expect summary_line(report, "Understaffed")
+    == if short == 0 { "never" } else { short.with_noun("minute", "minutes") }
+
+  arrived = scene.volumes.sum(each => each.1)
+  carried = day.tickets_carried
+  over = if limit is some(most) and carried > most {
+    ", which is {carried - most} over the limit"
+  } else {
+    ""
+  }
+
+  expect summary_line(report, "Tickets")
+    == "{scene.waiting} waiting + {arrived} arrived - {scene.waiting + arrived - carried} completed"
+      + " = {carried} carried forward{over}"
+
+  line = summary_line(report, "Service") else panic("the service is missing")
+  target = " of calls answered within {scene.within_seconds} s (target {scene.percent}%)"
+  if day.service(scene) is some(share) {
+    expect line.strip_suffix(target) is some(cell) and shows(cell, share)
+  } else {
+    expect line == "no calls are expected"
+  }
+}
+
+test "a large desk's chart says how many people a mark stands for" {
+  desk = desk_with([rule(30, [])])
+  planned = plan.plan_day(desk, day_with([(500, 0)]), Backlog(0, 600), Limits { people: 1 })
+  expect describe(desk, planned).contains("b break, each mark up to 2 people)\n")
 }
 
 test "the loss with one fewer person runs from the shift that's missed most to the least" {
