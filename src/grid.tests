@@ -1,4 +1,5 @@
-import ./samples { Kinds, rule, shift }
+import ./desk { BreakRule }
+import ./samples { Kind, Kinds, rule, shift }
 
 test "slots are as long as the rules allow" {
   expect Grid([rule(60, [])], 120).slot_minutes == 30
@@ -33,5 +34,69 @@ test "every shift that's placed is permitted" (kinds: Kinds, values: [u8; 16]) {
     for start in shape.starts {
       expect grid.in_minutes(grid.shift(index, start, worth)).follows(rules, 240)
     }
+  }
+}
+
+// Tries every start for every break, to see whether all of them can miss this minute of the shift.
+fn can_work(breaks: [BreakRule], free_from: Int, minute: Int) -> Bool {
+  first = breaks.first() else return true
+  any start in max(free_from, first.earliest_start.minutes)..=first.latest_start.minutes {
+    end = start + first.minutes
+    not (start <= minute < end) and can_work(breaks[1..], end, minute)
+  }
+}
+
+// The search's tests excuse a shortage wherever `can_cover` is false, so it needs a check of its
+// own.
+test "a minute is given up only if no permitted shift could be working in it" {
+  permitted = each(Kind.all).rule()
+  open_minutes = each(1..=6) * 30
+  grid = Grid([rule(480, []), permitted], open_minutes)
+  last_start = open_minutes - permitted.length.minutes
+  for minute in 0..open_minutes {
+    expect grid.can_cover(minute / grid.slot_minutes) == any start in 0..=last_start {
+      (start % 30 == 0 or start == last_start)
+        and start <= minute < start + permitted.length.minutes
+        and can_work(permitted.breaks, 0, minute - start)
+    }
+  }
+}
+
+type Stretch = Int where 0 <= it <= 45
+
+data Rest {
+  work_before: Stretch,
+  minutes: Stretch,
+  could_be_earlier: Stretch,
+  could_be_later: Stretch,
+}
+
+type Rests = List<Rest> where it.size <= 4
+
+// A rule whose windows are drawn around one way to take these breaks, so that it's always valid.
+fn rule_around(rests: [Rest], work_after: Int) -> ShiftRule {
+  var breaks = List<(Int, Int, Int)>(), free_from = 0, length = 30
+  for rest in rests {
+    (start, minutes) = (max(free_from + rest.work_before, 1), max(rest.minutes, 1))
+    latest = start + rest.could_be_later
+    breaks.push((minutes, max(start - rest.could_be_earlier, 1), latest))
+    free_from = start + minutes
+    length = max(length, latest + minutes + max(work_after, 1))
+  }
+
+  rule(length, breaks)
+}
+
+// A shift that isn't permitted would be caught at run time, but the manager would get no plan.
+test "any rule's breaks are placed within their windows" (
+  rests: Rests,
+  work_after: Stretch,
+  values: [u8; 16],
+) {
+  permitted = rule_around(rests, work_after)
+  grid = Grid([permitted], 480)
+  worth = Worth(grid.slots, slot => values[slot * 16 / grid.slots])
+  for start in grid.shapes[0].starts {
+    expect grid.in_minutes(grid.shift(0, start, worth)).follows([permitted], 480)
   }
 }
