@@ -1,4 +1,4 @@
-import ./backlog { Backlog }
+import ./backlog { Backlog, Flow }
 import ./draft { Limits }
 import ./grid { Grid }
 import ./samples { Kinds, rule, shift }
@@ -72,6 +72,14 @@ test "the limits on people are kept" (kinds: Kinds, need: Needs, total: Need, of
   expect chosen.size <= total and chosen.count(each => each.rule == 0) <= of_first
 }
 
+test "each kind of shift has its own limit, and is used up to it" {
+  limits = [each(0..3), each(0..3), each(0..3)]
+  var rules = [rule(60, []), rule(90, []), rule(120, [])]
+  for index, most in limits { rules[index].max_people = most }
+  chosen = choose_shifts(rules, demand([9, 9, 9, 9]))
+  for index, most in limits { expect chosen.count(one => one.rule == index) == most }
+}
+
 test "hours are added for tickets only under a limit, and after the tickets arrive" {
   rules = [rule(60, [])]
   late_tickets = Demand { ..demand([1, 1, 0, 0]), arrivals: [0, 0, 12, 0] }  // Two hours of work.
@@ -83,6 +91,17 @@ test "hours are added for tickets only under a limit, and after the tickets arri
   expect choose_shifts(rules, Demand { ..late_tickets, limits: Limits { backlog: 0 } })
       .map(each => each.span.start)
     == [0, 60, 60]
+}
+
+test "the hours for tickets go by their handling time, less any work that's been done" {
+  handle_minutes = each(25, 45, 90)
+  started_minutes = each(0, 20)
+  limit = each(0..=3)
+  var opening = Backlog(1, handle_minutes * 60)
+  _ = opening.advance(Flow { arrived: 0, worked_seconds: started_minutes * 60 })
+  tickets = Demand { need: [0], arrivals: [2], opening, limits: Limits { backlog: limit } }
+  minutes_to_do = max((3 - limit) * handle_minutes - started_minutes, 0)
+  expect choose_shifts([rule(30, [])], tickets).size == minutes_to_do.ceil_div(30)
 }
 
 // Every shift of an hour with no break, or of two hours with a break 30 to 75 minutes in.
@@ -120,5 +139,32 @@ test "on every small day, no plan has fewer hours, or as many hours and fewer pe
     chosen = choose_shifts([rule(60, []), rule(120, [(15, 30, 75)])], demand(need))
     var none_yet = List<Shift>()
     expect not can_beat(edit none_yet, need, chosen.sum(each => each.span.length()), chosen.size)
+  }
+}
+
+// A quarter hour that's two short counts as much as four that are one short.
+fn shortage(chosen: [Shift], need: [Need]) -> Int {
+  List
+    .filled_by(need.size * 2, quarter => max(need[quarter / 2] - working(chosen, quarter * 15), 0))
+    .sum(short => short * short)
+}
+
+// Tries every way to add this many more of these shifts.
+fn least_shortage(chosen: [Shift], options: [Shift], more: Int, need: [Need]) -> Int {
+  var least = shortage(chosen, need)
+  if more == 0 { return least }
+  for index, next in options {
+    least = min(least, least_shortage(chosen + [next], options[index..], more - 1, need))
+  }
+
+  least
+}
+
+test "on every small day, two people can't be spread more thinly" {
+  for code in 0..3.pow(5) {
+    need = List.filled_by(5, period => Need(1 + code / 3.pow(period) % 3))
+    rules = [rule(60, []), rule(120, [(15, 30, 75)])]
+    chosen = choose_shifts(rules, demand(need, Limits { people: 2 }))
+    expect shortage(chosen, need) == least_shortage([], all_shifts(150), 2, need)
   }
 }

@@ -14,6 +14,12 @@ test "a small backlog takes the smallest steady crew, until it's cleared" {
     == quarters([2, 2, 0, 0, 1, 1])
 }
 
+test "work that's already been done on a ticket isn't given out again" {
+  var opening = Backlog(1, 45 * 60)
+  _ = opening.advance(Flow { arrived: 0, worked_seconds: 15 * 60 })
+  expect people_by_minute(quarters([2, 2, 2, 2]), [0, 0], opening) == quarters([1, 1, 0, 0])
+}
+
 test "ticket work goes to whoever can stay on it longest, and is handed over at a break" {
   shifts = [shift(0, 90, [(15, 30)]), shift(0, 90, [(45, 60)])]
   expect assign(shifts, quarters([1, 1, 1, 1, 1, 0])).map(duty => duty.ticket_work)
