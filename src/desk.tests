@@ -76,3 +76,10 @@ test "windows may overlap, if the breaks can still be taken in order" {
   expect refusal(lunch, `"1:00", "latest_start": "1:45"`) == "accepted"
   expect refusal(lunch, `"1:00", "latest_start": "1:44"`).contains("in this order")
 }
+
+test "a break that's pushed back by the one before it can leave no room for the next" {
+  // The first break ends at 1:45 at the earliest, so lunch can't end until 2:15.
+  early_lunch = example_text().replace("3:30", "1:00").replace("6:00", "2:00")
+  expect parse(early_lunch.replace("6:45", "2:15")) succeeds
+  expect parse(early_lunch.replace("6:45", "2:14")) fails
+}

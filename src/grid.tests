@@ -5,6 +5,7 @@ test "slots are as long as the rules allow" {
   expect Grid([rule(60, [])], 120).slot_minutes == 30
   expect Grid([rule(120, [(15, 30, 60)])], 120).slot_minutes == 15
   expect Grid([rule(120, [(15, 30, 60)]), rule(60, [(10, 30, 30)])], 120).slot_minutes == 5
+  expect Grid([rule(120, [each((30, 20, 60), (30, 30, 50))])], 120).slot_minutes == 10
 }
 
 test "a shift starts on a half hour or ends at closing time" {

@@ -103,6 +103,14 @@ test "a ticket takes the desk's time, and unfinished work goes on the next day" 
   })
 }
 
+test "each day's whole report is printed, with a blank line between" with scenarios {
+  with_tool(() => {
+    first = run_short_days([(1, 2)], "").stdout
+    second = run_short_days([(5, 0)], "--backlog 2").stdout.replace("== 0,", "== 1,")
+    expect run_short_days([(1, 2), (5, 0)], "").stdout == "{first}\n{second}"
+  })
+}
+
 test "one understaffed day exits with 1, wherever it comes" with scenarios {
   busy = each(0..3)
   with_tool(() => {

@@ -222,6 +222,24 @@ test "a large desk's chart says how many people a mark stands for" {
   expect describe(desk, planned).contains("b break, each mark up to 2 people)\n")
 }
 
+test "a fraction of a call is charted, and is understaffed if nobody is there for it" {
+  desk = desk_with([rule(30, [])])
+  var day = day_with([(0, 0)])
+  day.periods[0].calls = 0.5
+  report = describe(desk, plan.plan_day(desk, day, Backlog(0, 600), Limits { people: 0 }))
+  expect table_rows(report, "Coverage")[0].join(" ") == "09:00 0.5 1 0 0 0 0.0% - !"
+  expect summary_line(report, "Understaffed") == "30 minutes"
+}
+
+test "of two shifts that callers would miss alike, the one that leaves more tickets is named" {
+  planned = plan.plan_day(desk_with([rule(30, [])]), day_with([(5, 0)]), Backlog(0, 600), Limits {})
+  absences = [
+    Absence { duty: 0, late_calls: 1.0, short_minutes: 0, tickets_carried: 3 },
+    Absence { duty: 1, late_calls: 1.0, short_minutes: 0, tickets_carried: 4 },
+  ]
+  expect table_rows(one_fewer(planned, absences), "The day").map(row => number(row[1])) == [2]
+}
+
 test "the loss with one fewer person runs from the shift that's missed most to the least" {
   desk = desk_with([rule(30, [])])
   report =
