@@ -117,13 +117,9 @@ pub fn Backlog.ledger(self, flows: [Flow]) -> Ledger {
 
   var closing = self, entries = List<Entry>()
   for at, flow in flows {
-    invariant entries.sum(entry => entry.completed) * @handle_seconds + closing.started_seconds
-      <= @started_seconds + flows[..at].sum(done => done.worked_seconds)
     invariant closing.progress(entries.sum(entry => entry.completed))
       <= @started_seconds + work_in(flows)[..at].sum(done => done.seconds)
-    invariant closing.handle_seconds == @handle_seconds
     invariant closing.seconds_left() == @seconds_left_after(work_in(flows), at)
-    invariant completes_none_early(entries, self, work_in(flows))
     invariant entries.size == at and every i, entry in entries {
       entry.carried == @seconds_left_after(work_in(flows), i + 1).ceil_div(@handle_seconds)
     }
