@@ -55,22 +55,41 @@ The backlog is carried from one day to the next.
 
 **Proved** of each day's plan, for every input:
 - In every minute, the count on the phones is exactly the people who are on shift and neither on a
-  break nor on ticket work.
-- Every minute with fewer on the phones than are needed is in the list of understaffed periods, and
-  every period in that list is real, with the right numbers.
+  break nor on ticket work. The counts on breaks and on tickets are exact too.
+- In every minute, the need is the fewest people who meet the desk's target for that half hour's
+  calls, by Erlang C. They always have more time than the calls take, so calls never need nobody.
+- Every minute with fewer on the phones than are needed is in the list of understaffed periods, just
+  once, and every period in that list is real, with the right numbers.
 - In every half hour, tickets carried forward equal the previous backlog plus arrivals minus
   completions, and are never negative.
-- The day's completed tickets take no more time than people spent on tickets, counting any work on
-  a ticket that was left unfinished the day before.
+- Each half hour completes exactly the tickets that the pooled time on tickets has finished by then,
+  at the desk's handling time. Time from before a ticket's half hour doesn't count toward it. The day
+  closes with exactly the work that's left, including that on an unfinished ticket.
+
+**Proved** of a whole run, once its files have been read and as long as its report can be written:
+- Every day is planned once and in order, by the desk's settings.
+- The first day opens with `--backlog`, and each later one with just what the day before closed with.
+- The exit code is 0 if no day has an understaffed minute or ends over `--max-backlog`, and otherwise 1.
+
+**Where the proofs stop:** they start from what was read and end at the plan, before it's put into
+words. They don't say that a run ends, or that it ends without a panic. By Erlang C they mean
+`erlang_c` in [src/erlang.stet](src/erlang.stet), a recurrence in floating point.
 
 **Checked on every run,** before a day's plan is printed:
 - Every shift has a permitted length, is within opening hours, and has all of its breaks, in order
   and within their windows. The check is proved to accept exactly those shifts.
 - Nobody is on tickets while the phones are short.
 
-**Only tested:** how many people are needed and the service that they give (against the textbook
-Erlang C formula), the search and its limits on people and backlog, the figures for one fewer person,
-reading the files, carrying the backlog between days, and printing the report.
+**Only tested:**
+- That the recurrence agrees with the textbook's Erlang C formula.
+- The search: that it covers the need where it can, and keeps the limits on people and backlog. On
+  small days it's compared with trying every plan.
+- That spare time goes to tickets, and who is given them.
+- The printed service and the figures for one fewer person. Only the table of Erlang C figures that
+  they're worked out from is proved.
+- Reading the options and the files, and the exit codes 2 and 3.
+- Printing. The tests read the report back, for generated desks and days, and compare it with a plain
+  model of the printed shifts.
 
 The search doesn't promise the best plan. It may use a few more hours than it has to, or show a small
 shortage under a very tight limit on people that another plan would avoid. Erlang C assumes that
