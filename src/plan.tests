@@ -1,4 +1,4 @@
-import ./samples { Few, Scene }
+import ./samples { Few, Kind, Scene, day_with, desk_with }
 
 test "spare time goes to tickets until they run out" (scene: Scene, people: Few?) {
   plan = scene.plan(Limits { people: people else 1000 })
@@ -15,4 +15,14 @@ test "with enough people, the backlog's limit is met" (scene: Scene, limit: Few)
   plan = scene.plan(Limits { backlog: limit })
   expect plan.ledger.closing.tickets <= limit
     or scene.kinds.all(kind => kind.rule().length.minutes > plan.day.minutes())
+}
+
+test "a limit on the backlog doesn't leave the phones short, on a day with nobody to spare" {
+  set_time_limit(120s)
+  var rules = [Kind.fixed_break, :odd_minutes, :overlapping_windows].map(kind => kind.rule())
+  for index, most in [3, 22, 2] { rules[index].max_people = most }
+  desk = Desk { ..desk_with(rules), call_handle_seconds: 360, ticket_handle_seconds: 720 }
+  day = day_with([(7, 4), (12, 1), (15, 1), (56, 4), (45, 4), (21, 1), (20, 3), (5, 2)])
+  expect plan_day(desk, day, Backlog(0, 720), Limits {}).shortfalls == []
+  expect plan_day(desk, day, Backlog(0, 720), Limits { backlog: 0 }).shortfalls == []
 }
