@@ -30,6 +30,11 @@ pub fn Problem.new(rules: [ShiftRule], demand: Demand) -> Problem {
   Problem { grid, need, demand, people_by_rule: rules.map(rule => rule.max_people) }
 }
 
+pub fn Problem.without_backlog_limit(self) -> Problem {
+  limits = Limits { ..@demand.limits, backlog: none }
+  Problem { ..self, demand: Demand { ..@demand, limits } }
+}
+
 // Costs and scores are compared a field at a time, in this order, and lower is better. `crowding`
 // is lowest when breaks are spread evenly.
 pub data Cost { slots: Int, people: Int }
@@ -126,11 +131,16 @@ pub fn Draft.has_room(self, problem: Problem, rule: Size) -> Bool {
 
 pub fn Draft.cost(self) -> Cost { Cost { slots: @scheduled_slots, people: @shifts.size } }
 
+// How short the phones are. A slot that's two short counts as much as four that are one short.
+pub fn Draft.shortage(self, problem: Problem) -> Size {
+  var total: Size = 0
+  for slot in 0..@working.size { total += @short(problem, slot).pow(2) }
+  total
+}
+
 pub fn Draft.score(self, problem: Problem) -> Score {
-  var shortage = 0
-  for slot in 0..@working.size { shortage += @short(problem, slot).pow(2) }
   Score {
-    shortage,
+    shortage: @shortage(problem),
     excess_seconds: @excess(problem).seconds,
     cost: @cost(),
     crowding: @on_break.sum(people => people * people),

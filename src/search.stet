@@ -8,12 +8,30 @@ import ./shifts { Shift, is_permitted }
 
 const most_swapped = 3  // How many shifts a round may take out.
 const retries = 3
+const seed = 1  // It's fixed, so the same input always gives the same plan.
 
 pub fn choose_shifts(rules: [ShiftRule], demand: Demand) -> List<Shift> {
   claim every shift in result { is_permitted(shift, rules, demand.open_minutes()) }
 
   problem = Problem(rules, demand)
-  var rng = random.new(1)  // The seed is fixed, so the same input always gives the same plan.
+  var chosen = best_draft(problem).shifts.map(shift => problem.grid.in_minutes(shift))
+  chosen.sort_by(shift => (shift.span.start, shift.span.end, shift.breaks.map(span => span.start)))
+  if not chosen.all(shift => shift.follows(rules, demand.open_minutes())) {
+    panic("the search proposed a shift that isn't permitted")
+  }
+
+  chosen
+}
+
+fn best_draft(problem: Problem) -> Draft {
+  // A limit on the backlog never leaves the phones shorter than they'd be without it.
+  claim result.shortage(problem) <= search(problem.without_backlog_limit()).shortage(problem)
+
+  search(problem)
+}
+
+fn search(problem: Problem) -> Draft {
+  var rng = random.new(seed)
   var best = explore(problem, edit rng)
 
   // A tight fit is easy to miss, so try again before telling the manager that she's short.
@@ -25,13 +43,7 @@ pub fn choose_shifts(rules: [ShiftRule], demand: Demand) -> List<Shift> {
 
   settle(edit best, problem, edit rng)
   stagger(edit best, problem)
-  var chosen = best.shifts.map(shift => problem.grid.in_minutes(shift))
-  chosen.sort_by(shift => (shift.span.start, shift.span.end, shift.breaks.map(span => span.start)))
-  if not chosen.all(shift => shift.follows(rules, demand.open_minutes())) {
-    panic("the search proposed a shift that isn't permitted")
-  }
-
-  chosen
+  best
 }
 
 // Swaps a few shifts at a time. Once a plan meets the demand, it only tries cheaper ones. A slot
