@@ -27,7 +27,30 @@ fn best_draft(problem: Problem) -> Draft {
   // A limit on the backlog never leaves the phones shorter than they'd be without it.
   claim result.shortage(problem) <= search(problem.without_backlog_limit()).shortage(problem)
 
-  search(problem)
+  first = search(problem)
+  if problem.demand.limits.backlog is none or first.shortage(problem) == 0 { return first }
+
+  // Looking for time for tickets can lead the search away from a tight fit for the phones. So fit
+  // the phones alone, and then see what can be done for the tickets from there.
+  for_phones = search(problem.without_backlog_limit())
+  if first.shortage(problem) <= for_phones.shortage(problem) { return first }
+  better(problem, for_phones, topped_up(for_phones, problem))
+}
+
+fn better(problem: Problem, take one: Draft, take other: Draft) -> Draft {
+  claim result.score(problem) <= one.score(problem)
+    and result.score(problem) <= other.score(problem)
+
+  if other.score(problem) < one.score(problem) { other } else { one }
+}
+
+// Adds any shifts that would help and that the limits have room for, and fits the rest around them.
+fn topped_up(take draft: Draft, problem: Problem) -> Draft {
+  var rng = random.new(seed)
+  fill(edit draft, problem, Weights(problem), Round { measure: :per_hour, budget: none }, edit rng)
+  settle(edit draft, problem, edit rng)
+  stagger(edit draft, problem)
+  draft
 }
 
 fn search(problem: Problem) -> Draft {
@@ -37,8 +60,7 @@ fn search(problem: Problem) -> Draft {
   // A tight fit is easy to miss, so try again before telling the manager that she's short.
   for _ in 0..retries {
     if best.score(problem).meets_demand() { break }
-    another = explore(problem, edit rng)
-    if another.score(problem) < best.score(problem) { best = another }
+    best = better(problem, best, explore(problem, edit rng))
   }
 
   settle(edit best, problem, edit rng)

@@ -93,6 +93,14 @@ test "hours are added for tickets only under a limit, and after the tickets arri
     == [0, 60, 60]
 }
 
+test "a plan for the phones alone is topped up with the hours that the tickets need" {
+  tickets = Demand { ..demand([1, 1, 0, 0], Limits { backlog: 0 }), arrivals: [0, 0, 12, 0] }
+  problem = Problem([rule(60, [])], tickets)
+  for_phones = search(problem.without_backlog_limit())
+  expect for_phones.shifts.map(each => each.span.start) == [0]
+  expect topped_up(for_phones, problem).shifts.map(each => each.span.start).sorted() == [0, 2, 2]
+}
+
 test "the hours for tickets go by their handling time, less any work that's been done" {
   handle_minutes = each(25, 45, 90)
   started_minutes = each(0, 20)
