@@ -55,16 +55,23 @@ fn topped_up(take draft: Draft, problem: Problem) -> Draft {
 
 fn search(problem: Problem) -> Draft {
   var rng = random.new(seed)
-  var best = explore(problem, edit rng)
+  var best = best_try(problem, edit rng)
+  settle(edit best, problem, edit rng)
+  stagger(edit best, problem)
+  best
+}
 
-  // A tight fit is easy to miss, so try again before telling the manager that she's short.
+// A tight fit is easy to miss, so try again before telling the manager that she's short.
+fn best_try(problem: Problem, edit rng: Rng) -> Draft {
+  claim every explore(_, _) returned tried { result.score(problem) <= tried.score(problem) }
+  claim result.score(problem).meets_demand() or explore.calls.size > retries
+
+  var best = explore(problem, edit rng)
   for _ in 0..retries {
     if best.score(problem).meets_demand() { break }
     best = better(problem, best, explore(problem, edit rng))
   }
 
-  settle(edit best, problem, edit rng)
-  stagger(edit best, problem)
   best
 }
 

@@ -1,7 +1,7 @@
 import ./backlog { Backlog, Flow }
 import ./draft { Limits }
 import ./grid { Grid }
-import ./samples { Kinds, rule, shift }
+import ./samples { Kind, Kinds, rule, shift }
 
 type Need = Int where 0 <= it <= 9
 type Needs = List<Need> where 1 <= it.size <= 8
@@ -175,4 +175,13 @@ test "on every small day, two people can't be spread more thinly" {
     chosen = choose_shifts(rules, demand(need, Limits { people: 2 }))
     expect shortage(chosen, need) == least_shortage([], all_shifts(150), 2, need)
   }
+}
+
+// Of all the ways to place these five shifts, none has a shortage below 77. The search only gets
+// there by settling.
+test "a shortage is spread as thinly as it can be when each kind of shift has a limit" {
+  var rules = [Kind.one_break.rule(), Kind.overlapping_windows.rule()]
+  for index, most in [4, 1] { rules[index].max_people = most }
+  need: List<Need> = [2, 3, 5, 3, 3, 5, 7, 5]
+  expect shortage(choose_shifts(rules, demand(need)), need) == 77
 }
