@@ -31,6 +31,14 @@ fn read(file: cli.File) -> Text {
 
 // Returns whether every day's plan meets its targets.
 fn run(options: Options) -> Bool {
+  // All that was read is planned, just as it was read.
+  claim if succeeds { print_plans.calls.size == 1 }
+  claim before print_plans(used_desk, used_days, used_options) {
+    (last desk.parse returned read_desk and identical(used_desk, read_desk))
+      and (last volumes.parse returned read_days and identical(used_days, read_days[..]))
+      and identical(used_options, options)
+  }
+
   volumes_text = read(options.volumes)
   desk_text = read(options.desk)
   days = volumes.parse(volumes_text) catch e {
