@@ -59,6 +59,11 @@ test "a day's rows have to be together" {
     == "line 4: this day came earlier, so keep its rows together"
 }
 
+test "a day that's named only in its first row, as in merged cells, is refused" {
+  expect refusal("day,time,calls,tickets\nMon,09:00,1,1\n,09:30,1,1\n,10:00,1,1")
+    == "line 3: name the day in every row, or in none"
+}
+
 test "a file needs its columns and a row" {
   expect refusal(each("", "time,calls,tickets\n")) == "there are no half hours to plan"
   expect refusal("time,calls\n09:00,1").contains("tickets")
