@@ -68,3 +68,48 @@ test "a file needs its columns and a row" {
   expect refusal(each("", "time,calls,tickets\n")) == "there are no half hours to plan"
   expect refusal("time,calls\n09:00,1").contains("tickets")
 }
+
+type Slot = Int where 0 <= it < 48
+type SomePeriods = List<Period> where 1 <= it.size <= 4
+type SomeDays = List<(Slot, SomePeriods)> where 1 <= it.size <= 10
+
+fn named(drawn: SomeDays) -> List<Day> {
+  List.filled_by(drawn.size, i => Day {
+    name: "Day {i}",
+    opens: drawn[i].0 * 30,
+    periods: drawn[i].1,
+  })
+}
+
+fn cells_of(days: [Day]) -> List<List<Text>> {
+  var rows = List<List<Text>>()
+  for day in days {
+    for i, period in day.periods {
+      rows.push([day.name, day.time(i * 30), "{period.calls}", "{period.tickets}"])
+    }
+  }
+
+  rows
+}
+
+fn file_of(rows: [List<Text>]) -> Text {
+  "day,time,calls,tickets\n" + rows.map(row => row.join(",")).join("\n")
+}
+
+test "the days that are read are just the days that were written" (drawn: SomeDays) {
+  days = named(drawn)
+  expect parse(file_of(cells_of(days))) == days
+}
+
+test "a cell that's left blank is refused, or changes no day's hours or volumes" (drawn: SomeDays) {
+  days = named(drawn)
+  rows = cells_of(days)
+  for row in 0..rows.size {
+    for column in 0..4 {
+      var damaged = copy rows
+      damaged[row][column] = ""
+      read = parse(file_of(damaged)) catch _ { continue }
+      expect read.map(day => (day.opens, day.periods)) == days.map(day => (day.opens, day.periods))
+    }
+  }
+}
