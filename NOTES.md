@@ -21,6 +21,7 @@
 - The answer target applies to every half hour, and not just to the day's average.
 - A half hour with no calls needs nobody on the phones.
 - A day is at most 24 hours with no gaps, and may pass midnight. A missing row is refused.
+- A file that names the day in some rows and leaves it blank in others is refused.
 - Each day is planned by itself, and no shift runs from one into the next. A desk that never closes
   should begin its days at a handover time.
 - Shifts last at least half an hour. They start on a half hour, or end at closing time.

@@ -30,6 +30,10 @@ pub fn parse(text: Str) -> List<Day> {
   for (line, row) in read_rows(text) {
     time = half_hour(row.time)
       else fail Invalid { message: "line {line}: time must be a half hour, like 09:00 or 14:30" }
+    if days.first() is some(first) and first.name.is_empty() != row.day.is_empty() {
+      fail Invalid { message: "line {line}: name the day in every row, or in none" }
+    }
+
     period = Period { calls: row.calls, tickets: row.tickets }
     if edit days.last() is some(day) and day.name == row.day {
       day.add(time, period, line)
