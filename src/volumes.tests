@@ -30,6 +30,13 @@ test "a decimal comma is refused, since it can't be told from a thousands separa
   expect refusal("time;calls;tickets\n09:00;1,500;3") == "calls: must be a number, on line 2"
 }
 
+const doubtful_point = "line 2: calls like 1.500 may mean 1500 in a file with semicolons,"
+  + " so write thousands with no point, and round fractions to two decimals"
+
+test "a point that may mark thousands is refused, with what to do about it" {
+  expect refusal("time;calls;tickets\n09:00;12.125;3") == doubtful_point
+}
+
 test "a half hour that's missing, repeated or out of order is refused" {
   expect row_refusal("09:00,1,1\n{each("10:00", "09:00", "08:30")},1,1")
     == "line 3: expected 09:30, as a day has a row for each half hour"
