@@ -1,3 +1,5 @@
+import ./samples
+
 fn refusal(text: Str) -> Text {
   _ = parse(text) catch e { return e.message }
   "accepted"
@@ -118,5 +120,21 @@ test "a cell that's left blank is refused, or changes no day's hours or volumes"
       read = parse(file_of(damaged)) catch _ { continue }
       expect read.map(day => (day.opens, day.periods)) == days.map(day => (day.opens, day.periods))
     }
+  }
+}
+
+type Whole = Int where 0 <= it <= 9999
+type Decimals = List<samples.Few> where 1 <= it.size <= 5
+
+test "a fraction is read as it's written, or the manager is told how to write it" (
+  whole: Whole,
+  decimals: Decimals,
+) {
+  separator = each(",", ";", "\t")
+  calls = "{whole}.{decimals.map(digit => "{digit}").join("")}"
+  text = "time,calls,tickets\n09:00,{calls},0".replace(",", separator)
+  match refusal(text) {
+    "accepted" => expect parse(text)[0].periods[0].calls == calls.to_float()
+    message => expect (separator, decimals.size, message) == (";", 3, doubtful_point)
   }
 }
