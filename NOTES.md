@@ -39,5 +39,7 @@
 - The service is 0% when the people on the phones can't keep up with the calls at all.
 - Percentages are rounded down.
 - The same input always gives the same plan.
-- Volumes may be separated by commas, semicolons or tabs, and extra columns are ignored. Fractions
-  take a point. An unknown name in the desk's file is refused.
+- Volumes may be separated by commas, semicolons or tabs. Extra columns are ignored, but no two
+  columns may have the same name.
+- Fractions take a point. Between semicolons, a number like 1.500 is refused, as it may mean 1500.
+- An unknown name in the desk's file is refused.

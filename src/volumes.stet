@@ -22,6 +22,10 @@ pub fn Day.time(self, minute: Int) -> Text { clock.time_text(@opens + minute) }
 
 pub data Invalid { message: Text }
 
+Invalid is Shown {
+  fn text(self) -> Text { @message }
+}
+
 data Row { day: Text = "", time: Text, calls: Calls, tickets: Arrivals }
 Row is csv.Csv
 
@@ -55,16 +59,27 @@ fn read_rows(text: Str) -> List<(Int, Row)> {
   {
     var reader = csv.named_reader(text, csv.guess_separator(text))
     reader.rename_columns(name => name.trim().lower_ascii())
-    options = csv.RecordOptions { allow_missing: ["day"], trim_cells: true }
     while reader.next() {
       if reader.row.all(cell => cell.is_blank()) { continue }
-      rows.push((reader.line, reader.decode<Row>(options)))
+      rows.push((reader.line, decode_row(reader)))
     }
   } catch e {
     fail Invalid { message: "{e}" }
   }
 
   rows
+}
+
+fn decode_row(reader: csv.Reader) -> Row {
+  options = csv.RecordOptions { allow_missing: ["day"], trim_cells: true }
+  reader.decode<Row>(options) catch _ {
+    // If the point is the only trouble, the library's message is one for programmers.
+    _ = reader.decode<Row>(csv.RecordOptions { ..options, decimal_mark: :point })
+    fail Invalid {
+      message: "line {reader.line}: calls like 1.500 may mean 1500 in a file with semicolons,"
+        + " so write thousands with no point, and round fractions to two decimals",
+    }
+  }
 }
 
 fn half_hour(text: Str) -> Minutes? {
