@@ -1,3 +1,4 @@
+import ./desk { Desk }
 import ./samples { day_with, desk_with, rule }
 
 test "the day's service is weighted by calls, and by the minutes at each headcount" {
@@ -17,3 +18,12 @@ test "a day with no calls has no service level" {
 }
 
 expect [0.0, 0.7996, 0.8, 1.0].map(share => percent(share)) == ["0.0%", "79.9%", "80.0%", "100.0%"]
+
+// One person is busy for 3 calls of 3 minutes in 30, so just 70% of callers don't wait at all.
+test "a day that's exactly on target isn't shown as below it" {
+  desk = Desk { ..desk_with([rule(60, [])]), answer_percent: 70.0, answer_within_seconds: 0 }
+  day = day_with([(3, 0), (3, 0)])
+  expect desk.people_needed(day.periods[0]) == 1
+  service = Service(desk, day, 1)
+  expect percent(service.overall(service.late_calls(List.filled(60, Size(1))))) == "70.0%"
+}
