@@ -56,5 +56,9 @@ pub fn Service.overall(self, late_calls: F64) -> F64? {
 
 // Rounds down, so that 79.96% doesn't look as if it met a target of 80%.
 pub fn percent(share: F64?) -> Text {
-  if share is some(known) { "{((known * 1000.0).floor() / 10.0).to_fixed(1)}%" } else { "-" }
+  known = share else return "-"
+
+  // The arithmetic can leave a share of exactly 70% a hair under that.
+  tenths = ((known + 1e-9) * 1000.0).floor()
+  "{(tenths / 10.0).to_fixed(1)}%"
 }
