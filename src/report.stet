@@ -61,7 +61,7 @@ fn ticket_summary(plan: Plan) -> Text {
 fn absence_summary(plan: Plan, absences: [Absence]) -> Text {
   late = absences.map(each => each.late_calls)
   worst = plan.service.overall(late.max_by(calls => calls) else return "") else return ""
-  best = plan.service.overall(late.min_by(calls => calls) else return "")
+  best = plan.service.overall(late.min_by(calls => calls) else panic("it had a maximum"))
   if percent(worst) == percent(best) { return "With one fewer person: {percent(worst)}\n" }
   "With one fewer person: {percent(worst)} to {percent(best)}, depending on the shift\n"
 }

@@ -23,7 +23,7 @@ fn crew_seconds(spare: [Size], crew: Size) -> Int { spare.sum(free => min(free, 
 // The smallest crew that gets the work done, or everyone who's spare if none does. A steady crew
 // means fewer switches than having everyone rush at the start of the half hour.
 fn smallest_crew(spare: [Size], work_seconds: Int) -> Size {
-  var low = 0, high = spare.max() else 0
+  var low = 0, high = spare.max() else panic("a half hour has minutes")
   while low < high {
     middle = (low + high) / 2
     if crew_seconds(spare, middle) >= work_seconds { high = middle } else { low = middle + 1 }
