@@ -7,21 +7,31 @@
   don't. They do if the manager sets a limit on the backlog.
 - **What makes one plan better than another?** In order: less understaffing, a backlog nearer its
   limit, fewer scheduled hours (breaks included), and fewer people.
+- **With too few people, should the shortage be spread, or should some hours be given up?** It's
+  spread. That can leave every half hour unable to keep up: the example with `--max-people 6` is
+  short all day and answers 13.5% in time. The other way is to plan for the most calls answered.
+- **Can several people share one ticket?** They can, since time on tickets is pooled. So eight people
+  finish a 4-hour ticket in half an hour, which flatters a desk with few, long tickets.
+- **Should an `answer_percent` under 1 be refused?** It's taken as written, so 0.8 is 0.8%, not 80%.
+- **Should a desk that never closes have shifts that run from one day into the next?** It has none,
+  so everyone changes over at once.
 
 ## Rules that must always hold
 1. Someone who is on a break or on ticket work is never counted as being on the phones.
 2. Every shift has a permitted length and all of its breaks, each within its window.
 3. Every understaffed period is shown, however short it is.
 4. Tickets carried forward equal the previous backlog plus arrivals minus completions.
-5. No ticket is counted as done unless it has arrived and someone had the time to do it.
+5. No ticket is counted as done unless it has arrived and the pooled time on tickets has covered it.
 6. Ticket work never takes someone whom the phones need.
 7. The number needed on the phones is the fewest that meets the answer target, by Erlang C.
+8. A limit on the backlog never makes the shortage on the phones worse.
 
 ## Other rules
 - The answer target applies to every half hour, and not just to the day's average.
 - A half hour with no calls needs nobody on the phones.
 - A day is at most 24 hours with no gaps, and may pass midnight. A missing row is refused.
-- A file that names the day in some rows and leaves it blank in others is refused.
+- A file that names the day in some rows and leaves it blank in others is refused. Names are
+  compared exactly, so `Mon` and `mon` are two days.
 - Each day is planned by itself, and no shift runs from one into the next. A desk that never closes
   should begin its days at a handover time.
 - Shifts last at least half an hour. They start on a half hour, or end at closing time.
@@ -37,7 +47,8 @@
 - When a shift goes unfilled, the other shifts and breaks stay put, and ticket work gives way to the
   phones.
 - The service is 0% when the people on the phones can't keep up with the calls at all.
-- Percentages are rounded down.
+- Percentages are rounded down. The chart rounds calls to one decimal, so 0.04 calls show as 0, and
+  still need someone.
 - The same input always gives the same plan.
 - Volumes may be separated by commas, semicolons or tabs. Extra columns are ignored, but no two
   columns may have the same name.

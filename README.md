@@ -32,7 +32,8 @@ is the service with one fewer on the phones and nobody stepping in.
 | `--max-backlog N` | Add hours until each day carries forward at most N tickets. |
 
 The exit code is 0 if the plan meets its targets, 1 if a period is understaffed or the backlog is over
-its limit, 2 for bad input, and 3 if the report couldn't be written.
+its limit, 2 for bad input, and 3 if the report couldn't be written. A closed pipe, as with `| head`,
+ends it by SIGPIPE.
 
 ## The two files
 
@@ -67,9 +68,13 @@ The backlog is carried from one day to the next.
   closes with exactly the work that's left, including that on an unfinished ticket.
 
 **Proved** of a whole run, once its files have been read and as long as its report can be written:
-- Every day is planned once and in order, by the desk's settings.
+- Every day that was read is planned once and in order, by the desk's settings as they were read.
 - The first day opens with `--backlog`, and each later one with just what the day before closed with.
 - The exit code is 0 if no day has an understaffed minute or ends over `--max-backlog`, and otherwise 1.
+
+**Proved** of the search: `--max-backlog` never leaves the phones shorter than the search leaves them
+without it. That's by the search's own measure, in which two short is worse than one short for twice
+as long, so the understaffed minutes can be more. That the measure fits the shifts is only tested.
 
 **Where the proofs stop:** they start from what was read and end at the plan, before it's put into
 words. They don't say that a run ends, or that it ends without a panic. By Erlang C they mean
@@ -92,6 +97,7 @@ words. They don't say that a run ends, or that it ends without a panic. By Erlan
   model of the printed shifts.
 
 The search doesn't promise the best plan. It may use a few more hours than it has to, or show a small
-shortage under a very tight limit on people that another plan would avoid. Erlang C assumes that
+shortage under a very tight limit on people that another plan would avoid, most of all when each
+kind of shift has its own limit. Erlang C assumes that
 nobody hangs up and that no queue is left over from earlier, so take its figures as estimates,
 most of all during and just after an understaffed period.
