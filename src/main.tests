@@ -146,6 +146,14 @@ test "bad input is refused with its file's name, and nothing is planned" with sc
   })
 }
 
+test "a target of 0.8 is refused, since it means 80% in a spreadsheet" with scenarios {
+  with_tool(() => {
+    write_file("share", desk_json.replace(": 80", ": 0.8"))
+    expect run_command("day share")
+      == refused(`share: "answer_percent": must be at least 1 and below 100: write 80 for 80%`)
+  })
+}
+
 // Changes one byte of an input, or cuts the input short there.
 fn damaged(text: Str, position: u16, new_byte: u8?) -> List<u8> {
   var bytes = copy text.bytes
