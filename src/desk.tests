@@ -46,6 +46,18 @@ test "a target that no number of people could meet is refused" {
   expect refusal(": 80", each(": 100", ": 0")).contains("must be above 0 and below 100")
 }
 
+test "a target is read as written from 1% up, and one that could be a share is refused" {
+  for hundredths in 0..10_000 {
+    written = ": {hundredths / 100}.{(hundredths % 100).zero_pad(2)}"
+    if hundredths < 100 {
+      expect refusal(": 80", written).contains("write 80 for 80%")
+    } else {
+      desk = parse(example_text().replace(": 80", written))
+      expect desk.answer_percent == F64(hundredths) / 100.0
+    }
+  }
+}
+
 test "a target just short of 100% can be met" {
   desk = parse(example_text().replace(": 80", ": 99.99999999999999"))
   expect desk.people_needed(Period { calls: 50.0, tickets: 0 }) < 60
