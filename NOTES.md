@@ -12,7 +12,6 @@
   short all day and answers 13.5% in time. The other way is to plan for the most calls answered.
 - **Can several people share one ticket?** They can, since time on tickets is pooled. So eight people
   finish a 4-hour ticket in half an hour, which flatters a desk with few, long tickets.
-- **Should an `answer_percent` under 1 be refused?** It's taken as written, so 0.8 is 0.8%, not 80%.
 - **Should a desk that never closes have shifts that run from one day into the next?** It has none,
   so everyone changes over at once.
 

@@ -48,7 +48,7 @@ The backlog is carried from one day to the next.
 |-|-|
 | `call_handle_seconds` | The average time that a call takes, with its wrap-up. Up to 2 hours. |
 | `ticket_handle_seconds` | The average time that a ticket takes. Up to 24 hours. |
-| `answer_percent`, `answer_within_seconds` | The target, such as 80% within 20 seconds. |
+| `answer_percent`, `answer_within_seconds` | The target, such as 80% within 20 seconds. Write 80 for 80%: it has to be at least 1 and below 100. |
 | `shifts` | Each has a `length` such as `"7:30"`, which includes its `breaks`, and may have a `max_people` for each day. |
 | `breaks` | In the order they're taken. Each has `minutes`, and an `earliest_start` and `latest_start` that are counted from the start of the shift. |
 

@@ -15,8 +15,10 @@ pub data Desk {
 type CallSeconds = Int where 1 <= it <= 7200
 pub type TicketSeconds = Int where 1 <= it <= 86_400
 type WaitSeconds = Int where 0 <= it <= 86_400
-type Percent = F64 where 0.0 < it < 100.0, "must be above 0 and below 100"
 type ShiftRules = List<ShiftRule> where not it.is_empty(), "must permit at least one shift"
+
+// Spreadsheets store 80% as 0.8, which mustn't be taken for 0.8%.
+type Percent = F64 where 1.0 <= it < 100.0, "must be at least 1 and below 100: write 80 for 80%"
 
 // A permitted shift. Its length includes its breaks, which are taken in the order that's given.
 // `max_people` limits how many may work it in a day.

@@ -43,7 +43,7 @@ test "a misspelled name is refused" {
 }
 
 test "a target that no number of people could meet is refused" {
-  expect refusal(": 80", each(": 100", ": 0")).contains("must be above 0 and below 100")
+  expect refusal(": 80", each(": 100", ": 0")).contains("must be at least 1 and below 100")
 }
 
 test "a target is read as written from 1% up, and one that could be a share is refused" {
@@ -63,8 +63,9 @@ test "a target just short of 100% can be met" {
   expect desk.people_needed(Period { calls: 50.0, tickets: 0 }) < 60
 }
 
-test "a target that's too small for a float's share still needs enough people to keep up" {
-  expect need_for_50_calls("1e-323", 20) == 11
+test "the lowest target still needs enough people to keep up" {
+  expect need_for_50_calls("1", 20) == 11
+  expect refusal(": 80", each(": 0.9999999999", ": 1e-323", ": -80")).contains("at least 1")
 }
 
 test "a handling time can't be zero" {

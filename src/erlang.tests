@@ -36,6 +36,10 @@ test "no calls need nobody, and a fraction of a call needs someone" {
   expect Queue { calls: 0.01, handle_seconds: 300, within_seconds: 20 }.people_needed(0.8) == 1
 }
 
+test "a target of nothing still needs enough people to keep up" {
+  expect Queue { calls: 50.0, handle_seconds: 360, within_seconds: 20 }.people_needed(0.0) == 11
+}
+
 test "a huge load doesn't overflow" {
   queue = Queue { calls: 10_000.0, handle_seconds: 3600, within_seconds: 0 }
 

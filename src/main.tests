@@ -141,7 +141,7 @@ test "bad input is refused with its file's name, and nothing is planned" with sc
       == refused("gap: line 3: expected 09:30, as a day has a row for each half hour")
     write_file("perfect", desk_json.replace(": 80", ": 100"))
     expect run_command("day perfect")
-      == refused(`perfect: "answer_percent": must be above 0 and below 100`)
+      == refused(`perfect: "answer_percent": must be at least 1 and below 100: write 80 for 80%`)
     expect run_command("day").exit_code == 2
   })
 }
