@@ -1,5 +1,6 @@
 // These tests run the real main on a simulated machine.
 import server/scenarios { CommandResult, run_command, start_command, write_file }
+import ./clock
 
 const desk_json = `{"call_handle_seconds": 180, "ticket_handle_seconds": 600, `
   + `"answer_percent": 80, "answer_within_seconds": 20, "shifts": [{"length": "1:30", `
@@ -41,6 +42,32 @@ test "the plan and its service follow the desk's target" with scenarios {
     report = run_command("day strict").stdout
     expect report.contains(" answered within 5 s (target 95%)\n")
     expect report.contains("\n09:00     20     6       6        0       0    98.3%    94.5%  ")
+  })
+}
+
+// Plans a day from 09:00 that has these calls and no tickets. `settings` go in the desk's file.
+fn run_calls(calls: [F64], settings: Str, shifts: Str, options: Str = "") -> CommandResult {
+  var rows = "time,calls,tickets\n"
+  for period, count in calls { rows.add("{clock.time_text(540 + period * 30)},{count},0\n") }
+  write_file("calls", rows)
+  write_file("settings", "\{{settings}, \"ticket_handle_seconds\": 720, \"shifts\": [{shifts}]}")
+  run_command("calls settings {options}")
+}
+
+fn report_with(exit_code: u8, report: [u8]) -> CommandResult {
+  CommandResult { exit_code, stdout: report.utf8_lossy() }
+}
+
+const at_once = `"call_handle_seconds": 180, "answer_within_seconds": 0`
+const tie_report: [u8] = embed "../test/tie_report.txt"
+const lowest_target_report: [u8] = embed "../test/lowest_target_report.txt"
+
+test "one person is enough if she meets the target exactly" with scenarios {
+  with_tool(() => {
+    expect run_calls([8.0, 8.1], at_once + `, "answer_percent": 20`, `{"length": "0:30"}`)
+      == report_with(0, tie_report)
+    expect run_calls([9.9], at_once + `, "answer_percent": 1`, `{"length": "0:30"}`)
+      == report_with(0, lowest_target_report)
   })
 }
 
