@@ -80,8 +80,9 @@ pub spec fn Desk.answered(self, period: Period, people: Size) -> F64 {
   erlang_c(period.calls, F64(@call_handle_seconds), F64(@answer_within_seconds), people)
 }
 
+// They answer some calls in time, and are no more than a billionth under the target.
 pub spec fn Desk.is_enough(self, period: Period, people: Size) -> Bool {
-  @answered(period, people) > 0.0 and @answered(period, people) >= @answer_percent / 100.0
+  @answered(period, people) > 0.0 and @answered(period, people) + 1e-9 >= @answer_percent / 100.0
 }
 
 pub spec fn Desk.is_fewest(self, period: Period, people: Size) -> Bool {

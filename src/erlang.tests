@@ -28,7 +28,17 @@ test "the need is the fewest people who meet the target" (
   queue = Queue { calls: F64(calls), handle_seconds: handle, within_seconds: within }
   need = queue.people_needed(target)
   expect textbook_service(calls, handle, within, need) > target - 1e-9
-  expect textbook_service(calls, handle, within, need - 1) < target + 1e-9
+  expect textbook_service(calls, handle, within, need - 1) < target - 1e-9
+}
+
+// With one person, the share of callers who don't wait is just the share of the time that's idle.
+test "a target is met at a tie or within a billionth of one, and no further under" {
+  for idle_thousandths in 1..1000 {
+    calls = F64(1000 - idle_thousandths) / 100.0
+    queue = Queue { calls, handle_seconds: 180, within_seconds: 0 }
+    share = F64(idle_thousandths) / 1000.0
+    expect [0.0, 0.9e-9, 1.1e-9].map(more => queue.people_needed(share + more)) == [1, 1, 2]
+  }
 }
 
 test "no calls need nobody, and a fraction of a call needs someone" {

@@ -111,11 +111,11 @@ pub fn Scene.answered(self, minute: Int, phones: Int) -> F64 {
   }
 }
 
-// Where some people meet the target exactly, rounding decides whether they're enough.
+// Whether these are the fewest people who come within a billionth of the target.
 pub fn Scene.is_need(self, minute: Int, need: Int) -> Bool {
   target = F64(@percent) / 100.0
   @answered(minute, need) > target - 1e-9
-    and (need == 0 or @answered(minute, need - 1) < target + 1e-9)
+    and (need == 0 or @answered(minute, need - 1) < target - 1e-9)
 }
 
 pub fn Scene.plan(self, limits: Limits) -> Plan {
