@@ -22,7 +22,8 @@
 4. Tickets carried forward equal the previous backlog plus arrivals minus completions.
 5. No ticket is counted as done unless it has arrived and the pooled time on tickets has covered it.
 6. Ticket work never takes someone whom the phones need.
-7. The number needed on the phones is the fewest that meets the answer target, by Erlang C.
+7. The number needed on the phones is the fewest that meets the answer target, by Erlang C. An exact
+   tie meets it, as does any share that's above 0 and no more than a billionth under it.
 8. A limit on the backlog never makes the shortage on the phones worse.
 
 ## Other rules

@@ -58,7 +58,9 @@ The backlog is carried from one day to the next.
 - In every minute, the count on the phones is exactly the people who are on shift and neither on a
   break nor on ticket work. The counts on breaks and on tickets are exact too.
 - In every minute, the need is the fewest people who meet the desk's target for that half hour's
-  calls, by Erlang C. They always have more time than the calls take, so calls never need nobody.
+  calls, by Erlang C. A share meets the target if it's above 0 and no more than a billionth under it,
+  which leaves room for rounding at an exact tie. Those people always have more time than the calls
+  take, so calls never need nobody.
 - Every minute with fewer on the phones than are needed is in the list of understaffed periods, just
   once, and every period in that list is real, with the right numbers.
 - In every half hour, tickets carried forward equal the previous backlog plus arrivals minus

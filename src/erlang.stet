@@ -1,5 +1,9 @@
 // The Erlang C queueing formula. Calls arrive at random, wait in one queue and never hang up.
 
+// Rounding can leave a share of exactly 70% a hair under that, so shares get this much benefit of
+// the doubt, both against the target and in print.
+pub const rounding_allowance = 1e-9
+
 // The calls of one half hour, and how soon they should be answered.
 pub data Queue { calls: F64, handle_seconds: Int, within_seconds: Int }
   where calls >= 0.0, handle_seconds >= 1, within_seconds >= 0
@@ -61,11 +65,11 @@ pub fn Queue.service_levels(self, most_people: Size) -> List<F64> {
   levels
 }
 
-// The fewest people who answer at least the share `target` of the calls in time.
+// The fewest people who answer the share `target` of the calls in time, to within a billionth.
 pub fn Queue.people_needed(self, target: F64) -> Size {
   require target < 1.0
-  claim @answered(result) > 0.0 and @answered(result) >= target
-  claim not any fewer in 0..result { @answered(fewer) > 0.0 and @answered(fewer) >= target }
+  claim @answered(result) > 0.0 and @answered(result) + 1e-9 >= target
+  claim not any fewer in 0..result { @answered(fewer) > 0.0 and @answered(fewer) + 1e-9 >= target }
 
   var blocking = 1.0, people: Size = 0
   while not meets(@service(people, blocking), target) {
@@ -78,5 +82,5 @@ pub fn Queue.people_needed(self, target: F64) -> Size {
   people
 }
 
-// Answering nothing is never enough, even if a tiny target has been rounded to 0.
-fn meets(share: F64, target: F64) -> Bool { share > 0.0 and share >= target }
+// Answering nothing is never enough, however low the target is.
+fn meets(share: F64, target: F64) -> Bool { share > 0.0 and share + rounding_allowance >= target }

@@ -1,6 +1,7 @@
 // The service that callers get from the people who are on the phones.
 import ./clock { period_minutes }
 import ./desk { Desk }
+import ./erlang { rounding_allowance }
 import ./volumes { Day }
 
 pub type Service { periods: List<PeriodService> }
@@ -57,8 +58,6 @@ pub fn Service.overall(self, late_calls: F64) -> F64? {
 // Rounds down, so that 79.96% doesn't look as if it met a target of 80%.
 pub fn percent(share: F64?) -> Text {
   known = share else return "-"
-
-  // The arithmetic can leave a share of exactly 70% a hair under that.
-  tenths = ((known + 1e-9) * 1000.0).floor()
+  tenths = ((known + rounding_allowance) * 1000.0).floor()
   "{(tenths / 10.0).to_fixed(1)}%"
 }
