@@ -80,6 +80,36 @@ test "--max-people leaves the busiest half hour short" with scenarios {
   })
 }
 
+const six_minute_calls =
+  `"call_handle_seconds": 360, "answer_percent": 80, "answer_within_seconds": 20`
+
+const quiet_close_report: [u8] = embed "../test/quiet_close_report.txt"
+const quiet_break_report: [u8] = embed "../test/quiet_break_report.txt"
+const one_person_report: [u8] = embed "../test/one_person_report.txt"
+
+test "with too few people, someone still stays for a quiet last half hour" with scenarios {
+  with_tool(() => {
+    expect run_calls([40.0, 40.0, 2.0], six_minute_calls, `{"length": "1:00"}`, "--max-people 10")
+      == report_with(1, quiet_close_report)
+  })
+}
+
+test "with too few people, they don't all take their break in a quiet half hour" with scenarios {
+  shift = `{"length": "2:00", `
+    + `"breaks": [{"minutes": 30, "earliest_start": "0:30", "latest_start": "1:00"}]}`
+  with_tool(() => {
+    expect run_calls([20.0, 2.0, 20.0, 20.0], six_minute_calls, shift, "--max-people 4")
+      == report_with(1, quiet_break_report)
+  })
+}
+
+test "a half hour that has to be left empty is shown as understaffed" with scenarios {
+  with_tool(() => {
+    expect run_calls([2.0, 3.0, 4.0], six_minute_calls, `{"length": "1:00"}`, "--max-people 1")
+      == report_with(1, one_person_report)
+  })
+}
+
 test "--max-backlog adds shifts, but the phones come first" with scenarios {
   with_tool(() => {
     cleared = run_command("day desk --max-backlog 0")

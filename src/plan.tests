@@ -26,3 +26,15 @@ test "a limit on the backlog doesn't leave the phones short, on a day with nobod
   expect plan_day(desk, day, Backlog(0, 720), Limits {}).shortfalls == []
   expect plan_day(desk, day, Backlog(0, 720), Limits { backlog: 0 }).shortfalls == []
 }
+
+const example_desk: [u8] = embed "../examples/desk.json"
+const example_day: [u8] = embed "../examples/monday.csv"
+
+fn plan_example(limits: Limits) -> Plan {
+  day = volumes.parse(example_day.utf8_lossy())[0]
+  plan_day(desk.parse(example_desk.utf8_lossy()), day, Backlog(0, 720), limits)
+}
+
+test "eight people keep someone on the phones throughout the example" {
+  expect plan_example(Limits { people: 8 }).minutes.count(each => each.phones == 0) == 0
+}
