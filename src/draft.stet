@@ -131,6 +131,13 @@ pub fn Draft.has_room(self, problem: Problem, rule: Size) -> Bool {
 
 pub fn Draft.cost(self) -> Cost { Cost { slots: @scheduled_slots, people: @shifts.size } }
 
+// The slots that need someone and have nobody working.
+pub spec fn Draft.empty_slots(self, problem: Problem) -> Int {
+  range_list(0, @working.size).count(slot => {
+    problem.need.get(slot) is some(need) and need > 0 and @working[slot] < 1
+  })
+}
+
 // How short the phones are. A slot that's two short counts as much as four that are one short.
 pub fn Draft.shortage(self, problem: Problem) -> Size {
   var total: Size = 0

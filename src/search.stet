@@ -40,6 +40,7 @@ fn best_draft(problem: Problem) -> Draft {
 fn better(problem: Problem, take one: Draft, take other: Draft) -> Draft {
   claim result.score(problem) <= one.score(problem)
     and result.score(problem) <= other.score(problem)
+  claim result.empty_slots(problem) == min(one.empty_slots(problem), other.empty_slots(problem))
 
   if other.score(problem) < one.score(problem) { other } else { one }
 }

@@ -150,19 +150,26 @@ test "on every small day, no plan has fewer hours, or as many hours and fewer pe
   }
 }
 
-// A quarter hour that's two short counts as much as four that are one short.
-fn shortage(chosen: [Shift], need: [Need]) -> Int {
-  List
-    .filled_by(need.size * 2, quarter => max(need[quarter / 2] - working(chosen, quarter * 15), 0))
-    .sum(short => short * short)
+// First the quarter hours that need someone and have nobody. Then the people who are missing, where
+// a quarter hour that's two short counts as much as four that are one short.
+fn shortage(chosen: [Shift], need: [Need]) -> (Int, Int) {
+  var empty = 0, squares = 0
+  for minute in 0..need.size * 30 by 15 {
+    phones = working(chosen, minute)
+    if need[minute / 30] > 0 and phones == 0 { empty += 1 }
+    squares += max(need[minute / 30] - phones, 0).pow(2)
+  }
+
+  (empty, squares)
 }
 
 // Tries every way to add this many more of these shifts.
-fn least_shortage(chosen: [Shift], options: [Shift], more: Int, need: [Need]) -> Int {
+fn least_shortage(chosen: [Shift], options: [Shift], more: Int, need: [Need]) -> (Int, Int) {
   var least = shortage(chosen, need)
   if more == 0 { return least }
   for index, next in options {
-    least = min(least, least_shortage(chosen + [next], options[index..], more - 1, need))
+    with_next = least_shortage(chosen + [next], options[index..], more - 1, need)
+    if with_next < least { least = with_next }
   }
 
   least
@@ -177,11 +184,21 @@ test "on every small day, two people can't be spread more thinly" {
   }
 }
 
-// Of all the ways to place these five shifts, none has a shortage below 77. The search only gets
-// there by settling.
+test "however quiet and busy times are mixed, no plan leaves the phones empty for less time" {
+  people = each(1..=3)
+  for code in 0..3.pow(5) {
+    need = List.filled_by(5, period => Need([0, 1, 9][code / 3.pow(period) % 3]))
+    rules = [rule(60, []), rule(120, [(15, 30, 75)])]
+    chosen = choose_shifts(rules, demand(need, Limits { people }))
+    expect shortage(chosen, need) == least_shortage([], all_shifts(150), people, need)
+  }
+}
+
+// Of all the ways to place these five shifts, none that always has someone on the phones has a
+// shortage below 79. The search only gets there by settling.
 test "a shortage is spread as thinly as it can be when each kind of shift has a limit" {
   var rules = [Kind.one_break.rule(), Kind.overlapping_windows.rule()]
   for index, most in [4, 1] { rules[index].max_people = most }
   need: List<Need> = [2, 3, 5, 3, 3, 5, 7, 5]
-  expect shortage(choose_shifts(rules, demand(need)), need) == 77
+  expect shortage(choose_shifts(rules, demand(need)), need) == (0, 79)
 }
