@@ -5,11 +5,6 @@
   shift that nobody fills. The report gives both.
 - **Should tickets ever add shifts?** The spec gives them the quiet periods, so by default they
   don't. They do if the manager sets a limit on the backlog.
-- **What makes one plan better than another?** In order: less understaffing, a backlog nearer its
-  limit, fewer scheduled hours (breaks included), and fewer people.
-- **With too few people, should the shortage be spread, or should some hours be given up?** It's
-  spread. That can leave every half hour unable to keep up: the example with `--max-people 6` is
-  short all day and answers 13.5% in time. The other way is to plan for the most calls answered.
 - **Can several people share one ticket?** They can, since time on tickets is pooled. So eight people
   finish a 4-hour ticket in half an hour, which flatters a desk with few, long tickets.
 - **Should a desk that never closes have shifts that run from one day into the next?** It has none,
@@ -24,7 +19,10 @@
 6. Ticket work never takes someone whom the phones need.
 7. The number needed on the phones is the fewest that meets the answer target, by Erlang C. An exact
    tie meets it, as does any share that's above 0 and no more than a billionth under it.
-8. A limit on the backlog never makes the shortage on the phones worse.
+8. A limit on the backlog never makes the shortage on the phones worse, judged first by the empty
+   minutes and then by how thinly it's spread.
+9. No plan is chosen over another that was found, within the limits, with fewer empty minutes. Those
+   are the minutes that need someone and have nobody on the phones.
 
 ## Other rules
 - The answer target applies to every half hour, and not just to the day's average.
@@ -42,8 +40,11 @@
 - Tickets can be worked on from the start of the half hour in which they arrive.
 - Time on tickets is pooled, and work on an unfinished ticket is kept for the next half hour or day.
 - Once there are enough people on tickets to clear the backlog, the rest stay on the phones.
+- Plans rank, in order, by: fewer empty minutes, a shortage that's spread more thinly, a backlog
+  nearer its limit, fewer scheduled hours (breaks included), and fewer people. So the phones are
+  answered even if that lowers the day's service. Limits and break windows still bind.
 - A shortage that can't be avoided is spread thinly, so two periods that are one short are preferred
-  to one that's two short.
+  to one that's two short. No hours are given up for better service in others.
 - When a shift goes unfilled, the other shifts and breaks stay put, and ticket work gives way to the
   phones.
 - The service is 0% when the people on the phones can't keep up with the calls at all.

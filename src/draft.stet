@@ -35,15 +35,24 @@ pub fn Problem.without_backlog_limit(self) -> Problem {
   Problem { ..self, demand: Demand { ..@demand, limits } }
 }
 
-// Costs and scores are compared a field at a time, in this order, and lower is better. `crowding`
-// is lowest when breaks are spread evenly.
-pub data Cost { slots: Int, people: Int }
-pub data Score { shortage: Int, excess_seconds: Int, cost: Cost, crowding: Int }
+// The same day, if it were enough to have one person on the phones whenever there are calls.
+pub fn Problem.with_need_of_one(self) -> Problem {
+  Problem { ..@without_backlog_limit(), need: @need.map(people => min(people, 1)) }
+}
 
+// These are compared a field at a time, in this order, and lower is better. `crowding` is lowest
+// when breaks are spread evenly.
+pub data Shortage { empty_slots: Size, squares: Size }
+pub data Cost { slots: Int, people: Int }
+pub data Score { shortage: Shortage, excess_seconds: Int, cost: Cost, crowding: Int }
+
+pub Shortage is Ordered
 pub Cost is Ordered
 pub Score is Ordered
 
-pub fn Score.meets_demand(self) -> Bool { @shortage == 0 and @excess_seconds == 0 }
+pub fn Shortage.is_zero(self) -> Bool { @empty_slots == 0 and @squares == 0 }
+
+pub fn Score.meets_demand(self) -> Bool { @shortage.is_zero() and @excess_seconds == 0 }
 
 pub fn Cost.plus(self, shape: Shape) -> Cost {
   Cost { slots: @slots + shape.length, people: @people + 1 }
@@ -97,7 +106,11 @@ pub fn Draft.short(self, problem: Problem, slot: Size) -> Int {
   max(problem.need[slot] - @working[slot], 0)
 }
 
-// How much one more person in this slot would take off the score's shortage.
+pub fn Draft.is_empty_at(self, problem: Problem, slot: Size) -> Bool {
+  problem.need[slot] > 0 and @working[slot] < 1
+}
+
+// How much one more person in this slot would take off the shortage's squares.
 pub fn Draft.gain(self, problem: Problem, slot: Size) -> Int {
   max(2 * @short(problem, slot) - 1, 0)
 }
@@ -138,11 +151,18 @@ pub spec fn Draft.empty_slots(self, problem: Problem) -> Int {
   })
 }
 
-// How short the phones are. A slot that's two short counts as much as four that are one short.
-pub fn Draft.shortage(self, problem: Problem) -> Size {
-  var total: Size = 0
-  for slot in 0..@working.size { total += @short(problem, slot).pow(2) }
-  total
+// How short the phones are. In `squares`, a slot that's two short counts as much as four that are
+// one short.
+pub fn Draft.shortage(self, problem: Problem) -> Shortage {
+  claim result.empty_slots == @empty_slots(problem)
+
+  var empty_slots: Size = 0, squares: Size = 0
+  for slot in 0..@working.size {
+    if @is_empty_at(problem, slot) { empty_slots += 1 }
+    squares += @short(problem, slot).pow(2)
+  }
+
+  Shortage { empty_slots, squares }
 }
 
 pub fn Draft.score(self, problem: Problem) -> Score {

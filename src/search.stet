@@ -25,10 +25,12 @@ pub fn choose_shifts(rules: [ShiftRule], demand: Demand) -> List<Shift> {
 
 fn best_draft(problem: Problem) -> Draft {
   // A limit on the backlog never leaves the phones shorter than they'd be without it.
-  claim result.shortage(problem) <= search(problem.without_backlog_limit()).shortage(problem)
+  claim if search(problem.without_backlog_limit()) returns unlimited {
+    result.shortage(problem) <= unlimited.shortage(problem)
+  }
 
   first = search(problem)
-  if problem.demand.limits.backlog is none or first.shortage(problem) == 0 { return first }
+  if problem.demand.limits.backlog is none or first.shortage(problem).is_zero() { return first }
 
   // Looking for time for tickets can lead the search away from a tight fit for the phones. So fit
   // the phones alone, and then see what can be done for the tickets from there.
@@ -59,7 +61,12 @@ fn search(problem: Problem) -> Draft {
   var best = best_try(problem, edit rng)
   settle(edit best, problem, edit rng)
   stagger(edit best, problem)
-  best
+  if best.shortage(problem).empty_slots == 0 { return best }
+
+  // The busy times draw people away from the quiet ones. So span as much of the day as possible
+  // with one person on the phones, and only then add the rest.
+  spanning = best_try(problem.with_need_of_one(), edit rng)
+  better(problem, best, topped_up(spanning, problem))
 }
 
 // A tight fit is easy to miss, so try again before telling the manager that she's short.
@@ -128,7 +135,8 @@ fn Best.follow(edit self, latest: Draft, score: Score, take swap: Swap) {
 // Swaps a few shifts at a time, and undoes any swap that makes the plan worse. Where the limits
 // leave a shortage, this is what spreads it thinly.
 fn settle(edit draft: Draft, problem: Problem, edit rng: Rng) {
-  weights = Weights(problem)
+  is_covered = draft.shortage(problem).is_zero()
+  weights = if is_covered { Weights(problem) } else { Weights.for_shortage(problem) }
   for _ in 0..rounds(draft) / 2 {
     before = draft.score(problem)
     var removed = List<Shift>()
@@ -146,8 +154,9 @@ fn settle(edit draft: Draft, problem: Problem, edit rng: Rng) {
 // A fixed amount of work, and not a time limit, so that the plan doesn't depend on the machine.
 fn rounds(draft: Draft) -> Int { 1000 * min(draft.shifts.size, 300) + 10 * draft.shifts.size }
 
-// How much it matters to cover each slot, and to have spare time for tickets.
-data Weights { slots: List<Int>, tickets: Int }
+// How much it matters to cover each slot, and to have spare time for tickets. `empty` is added to
+// the gain of a slot that needs someone and has nobody.
+data Weights { slots: List<Int>, tickets: Int, empty: Int = 0 }
 
 // A slot's weight rises in steps of this, so that the phones start far ahead of tickets.
 const slot_step = 16
@@ -156,12 +165,17 @@ fn Weights.new(problem: Problem) -> Weights {
   Weights { slots: List.filled(problem.grid.slots, slot_step), tickets: 1 }
 }
 
+// No slot's gain is more than twice its need, so one empty slot outweighs all the others.
+fn Weights.for_shortage(problem: Problem) -> Weights {
+  Weights { ..Weights(problem), empty: 2 * problem.need.sum() }
+}
+
 fn Weights.raise(edit self, draft: Draft, problem: Problem, score: Score) {
   for slot in 0..@slots.size {
     if draft.short(problem, slot) > 0 { @slots[slot] += slot_step }
   }
 
-  if score.shortage == 0 and score.excess_seconds > 0 { @tickets += slot_step }
+  if score.shortage.is_zero() and score.excess_seconds > 0 { @tickets += slot_step }
 }
 
 data Round { measure: Measure, budget: Cost? }
@@ -211,7 +225,8 @@ fn fill(edit draft: Draft, problem: Problem, weights: Weights, round: Round, edi
     excess = draft.excess(problem)
     worth = Worth(grid.slots, slot => {
       helps_tickets = excess.seconds > 0 and slot >= excess.first_slot
-      gain = draft.gain(problem, slot) * weights.slots[slot]
+      bonus = if draft.is_empty_at(problem, slot) { weights.empty } else { 0 }
+      gain = (draft.gain(problem, slot) + bonus) * weights.slots[slot]
       value = if gain == 0 and helps_tickets { weights.tickets } else { gain }
 
       // The random part breaks ties, so that a round doesn't just put back what it took out.

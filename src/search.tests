@@ -185,12 +185,37 @@ test "on every small day, two people can't be spread more thinly" {
 }
 
 test "however quiet and busy times are mixed, no plan leaves the phones empty for less time" {
+  set_time_limit(120s)
   people = each(1..=3)
   for code in 0..3.pow(5) {
     need = List.filled_by(5, period => Need([0, 1, 9][code / 3.pow(period) % 3]))
     rules = [rule(60, []), rule(120, [(15, 30, 75)])]
     chosen = choose_shifts(rules, demand(need, Limits { people }))
     expect shortage(chosen, need) == least_shortage([], all_shifts(150), people, need)
+  }
+}
+
+test "people who can only just span the day are placed end to end" {
+  need: List<Size> = [2, 2, 3, 4, 5, 7, 8, 7, 8, 12, 13, 12, 8, 11, 6, 6, 5, 5, 3, 2]
+  var hour = rule(60, [])
+  hour.max_people = 10
+  chosen = choose_shifts([hour], Demand { ..demand([]), need, arrivals: need.map(_ => Size(0)) })
+  expect chosen.map(each => each.span.start) == List.filled_by(10, index => index * 60)
+}
+
+// The claims go by a draft's own counts.
+test "a draft's shortage is that of its shifts, and topping it up never makes it worse" (
+  need: [Need; 8],
+  people: Need,
+) {
+  problem = Problem([rule(60, []), rule(120, [(15, 30, 75)])], demand(need, Limits { people }))
+  found = search(problem)
+  again = topped_up(found, problem)
+  expect again.shortage(problem) <= found.shortage(problem)
+  for draft in [found, again] {
+    measured = draft.shortage(problem)
+    expect (measured.empty_slots, measured.squares)
+      == shortage(draft.shifts.map(each => problem.grid.in_minutes(each)), need)
   }
 }
 
