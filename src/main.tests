@@ -110,6 +110,17 @@ test "a half hour that has to be left empty is shown as understaffed" with scena
   })
 }
 
+const kept_limit_report: [u8] = embed "../test/kept_limit_report.txt"
+
+test "a --max-people that the plan already keeps adds no hours" with scenarios {
+  options = each("", "--max-people 10")
+  shifts = `{"length": "0:30"}, {"length": "1:00"}, {"length": "2:00"}`
+  with_tool(() => {
+    expect run_calls([5.0, 2.0, 20.0, 30.0], six_minute_calls, shifts, options)
+      == report_with(0, kept_limit_report)
+  })
+}
+
 test "--max-backlog adds shifts, but the phones come first" with scenarios {
   with_tool(() => {
     cleared = run_command("day desk --max-backlog 0")

@@ -1,4 +1,4 @@
-import ./samples { Few, Kind, Scene, day_with, desk_with }
+import ./samples { Few, Kind, Scene, day_with, desk_with, rule }
 
 test "spare time goes to tickets until they run out" (scene: Scene, people: Few?) {
   plan = scene.plan(Limits { people: people else 1000 })
@@ -37,4 +37,17 @@ fn plan_example(limits: Limits) -> Plan {
 
 test "eight people keep someone on the phones throughout the example" {
   expect plan_example(Limits { people: 8 }).minutes.count(each => each.phones == 0) == 0
+}
+
+test "limits on each kind of shift that the plan already keeps don't invent a shortage" {
+  var rules = [
+    rule(480, [(45, 90, 165)]),
+    rule(450, [(30, 30, 120), (30, 30, 120), (30, 150, 240)]),
+  ]
+  for index, most in [0, 14] { rules[index].max_people = most }
+  desk = Desk { ..desk_with(rules), call_handle_seconds: 360 }
+  calls = [2, 4, 11, 0, 19, 0, 45, 36, 0, 45, 49, 0, 0, 27, 23, 27, 15, 11, 11, 11]
+  plan = plan_day(desk, day_with(calls.map(count => (count, 0))), Backlog(0, 600), Limits {})
+  expect plan.shortfalls == []
+  expect plan.duties.map(duty => duty.shift.span.length()) == List.filled(14, 450)
 }

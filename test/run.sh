@@ -23,6 +23,11 @@ examples=$(dirname "$0")/../examples
 expect_exit 0 "$PROGRAM" "$examples/monday.csv" "$examples/desk.json"
 expect_text out 'Understaffed: never'
 
+# A tight limit takes under a second, though the plan without it would have 100,000 shifts.
+expect_exit 1 sh -c 'ulimit -t 1; exec "$@"' sh "$PROGRAM" "$examples/monday.csv" \
+  "$examples/desk.json" --backlog 1000000000 --max-backlog 0 --max-people 20
+expect_text out 'Shifts: 20, for 160:00 hours in all'
+
 expect_exit 2 "$PROGRAM" missing "$examples/desk.json"
 expect_text err 'no such file or folder'
 
