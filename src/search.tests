@@ -80,6 +80,68 @@ test "each kind of shift has its own limit, and is used up to it" {
   for index, most in limits { expect chosen.count(one => one.rule == index) == most }
 }
 
+// How a plan ranks: by its empty minutes, its shortage, the seconds of ticket work that are left
+// over the limit, its hours and its people.
+fn rank(chosen: [Shift], asked: Demand) -> List<Int> {
+  handle_seconds = asked.opening.handle_seconds
+  var empty = 0, squares = 0, left = asked.opening.tickets * handle_seconds
+  for minute in 0..asked.open_minutes() {
+    (need, people) = (asked.need[minute / 30], working(chosen, minute))
+    if need > 0 and people == 0 { empty += 1 }
+    squares += max(need - people, 0).pow(2)
+    if minute % 30 == 0 { left += asked.arrivals[minute / 30] * handle_seconds }
+    left = max(left - max(people - need, 0) * 60, 0)
+  }
+
+  over = if asked.limits.backlog is some(most) { max(left - most * handle_seconds, 0) } else { 0 }
+  [empty, squares, over, chosen.sum(each => each.span.length()), chosen.size]
+}
+
+fn Demand.with_people(self, people: Size) -> Demand {
+  Demand { ..self, limits: Limits { ..@limits, people } }
+}
+
+// A day for tests to generate. Shifts of half an hour are always permitted, so that there are
+// hours to trade against people.
+data Workload { kinds: Kinds, need: [Need; 5], arrivals: [Need; 5], waiting: Need, backlog: Need? }
+
+fn Workload.rules(self) -> List<ShiftRule> { @kinds.map(kind => kind.rule()) + [rule(30, [])] }
+
+fn Workload.demand(self) -> Demand {
+  Demand {
+    ..demand(@need, Limits { backlog: @backlog }),
+    arrivals: @arrivals.map(tickets => Size(tickets)),
+    opening: Backlog(@waiting, 600),
+  }
+}
+
+test "limits on people that a plan keeps never get a worse one" (day: Workload, has_slack: Bool) {
+  set_time_limit(120s)
+  asked = day.demand()
+  unlimited = choose_shifts(day.rules(), asked)
+  total = asked.with_people(unlimited.size + Int(has_slack))
+  var limited = day.rules()
+  for index, edit each in limited {
+    each.max_people = unlimited.count(one => one.rule == index) + Int(has_slack)
+  }
+
+  expect rank(choose_shifts(day.rules(), total), asked) <= rank(unlimited, asked)
+  expect rank(choose_shifts(limited, asked), asked) <= rank(unlimited, asked)
+  expect rank(choose_shifts(limited, total), asked) <= rank(unlimited, asked)
+}
+
+test "a total that a plan keeps never gets a worse one, whatever each kind's limit" (
+  day: Workload,
+  most: [Need?; 4],
+) {
+  set_time_limit(120s)
+  asked = day.demand()
+  var rules = day.rules()
+  for index, edit each in rules { each.max_people = most[index] }
+  before = choose_shifts(rules, asked)
+  expect rank(choose_shifts(rules, asked.with_people(before.size)), asked) <= rank(before, asked)
+}
+
 test "hours are added for tickets only under a limit, and after the tickets arrive" {
   rules = [rule(60, [])]
   late_tickets = Demand { ..demand([1, 1, 0, 0]), arrivals: [0, 0, 12, 0] }  // Two hours of work.
