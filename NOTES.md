@@ -23,6 +23,9 @@
    minutes and then by how thinly it's spread.
 9. No plan is chosen over another that was found, within the limits, with fewer empty minutes. Those
    are the minutes that need someone and have nobody on the phones.
+10. If a day's plan without limits on people keeps all of those limits, the plan with them ranks at
+    least as well, given the same opening backlog and `--max-backlog`. The same goes for adding just
+    `--max-people` to a plan that keeps it.
 
 ## Other rules
 - The answer target applies to every half hour, and not just to the day's average.
@@ -50,6 +53,8 @@
 - The service is 0% when the people on the phones can't keep up with the calls at all.
 - Percentages are rounded down. The chart rounds calls to one decimal, so 0.04 calls show as 0, and
   still need someone.
+- Tight limits stay quick. The example with `--backlog 1000000000 --max-backlog 0 --max-people 20`
+  takes under a second.
 - The same input always gives the same plan.
 - Volumes may be separated by commas, semicolons or tabs. Extra columns are ignored, but no two
   columns may have the same name.

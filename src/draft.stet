@@ -2,7 +2,7 @@
 import ./backlog { Backlog }
 import ./clock { period_minutes }
 import ./desk { People, ShiftRule }
-import ./grid { Grid, Shape }
+import ./grid { Grid, Shape, Worth }
 import ./shifts { Shift }
 
 // By half hour, the people who have to be on the phones and the tickets that arrive.
@@ -33,6 +33,42 @@ pub fn Problem.new(rules: [ShiftRule], demand: Demand) -> Problem {
 pub fn Problem.without_backlog_limit(self) -> Problem {
   limits = Limits { ..@demand.limits, backlog: none }
   Problem { ..self, demand: Demand { ..@demand, limits } }
+}
+
+pub fn Problem.without_total_limit(self) -> Problem {
+  limits = Limits { ..@demand.limits, people: default_people }
+  Problem { ..self, demand: Demand { ..@demand, limits } }
+}
+
+pub fn Problem.without_limits_on_people(self) -> Problem {
+  Problem { ..@without_total_limit(), people_by_rule: @people_by_rule.map(_ => none) }
+}
+
+// The most shifts that the limits have room for.
+pub fn Problem.most_people(self) -> Int {
+  var room: Int = @demand.limits.people
+  for rule, shape in @grid.shapes {
+    if not shape.starts.is_empty() { room -= min(@people_by_rule[rule] else room, room) }
+  }
+
+  @demand.limits.people - room
+}
+
+// Whether there'd be both room and use for another shift, even if this many people worked all day
+// without a break.
+pub fn Problem.wants_more_than(self, people: Int) -> Bool {
+  if people >= @demand.limits.people { return false }
+  all_day = Draft {
+    ..Draft(self),
+    working: List.filled(@grid.slots, people),
+    people_by_rule: @grid.shapes.map(_ => people),
+  }
+
+  has_excess = all_day.excess(self).seconds > 0
+  worth = Worth(@grid.slots, slot => Int(has_excess or all_day.short(self, slot) > 0))
+  any rule in 0..@grid.shapes.size {
+    all_day.has_room(self, rule) and @grid.best_offer(rule, worth) is not none
+  }
 }
 
 // The same day, if it were enough to have one person on the phones whenever there are calls.
@@ -140,6 +176,12 @@ pub fn Draft.has_room(self, problem: Problem, rule: Size) -> Bool {
   if @shifts.size >= problem.demand.limits.people { return false }
   if problem.people_by_rule[rule] is some(most) and @people_by_rule[rule] >= most { return false }
   true
+}
+
+pub fn Draft.keeps_limits(self, problem: Problem) -> Bool {
+  @shifts.size <= problem.demand.limits.people and every rule, limit in problem.people_by_rule {
+    if limit is some(most) { @shifts.count(shift => shift.rule == rule) <= most } else { true }
+  }
 }
 
 pub fn Draft.cost(self) -> Cost { Cost { slots: @scheduled_slots, people: @shifts.size } }

@@ -25,16 +25,81 @@ pub fn choose_shifts(rules: [ShiftRule], demand: Demand) -> List<Shift> {
 
 fn best_draft(problem: Problem) -> Draft {
   // A limit on the backlog never leaves the phones shorter than they'd be without it.
-  claim if search(problem.without_backlog_limit()) returns unlimited {
+  claim if best_for_phones(problem.without_backlog_limit()) returns unlimited {
+    result.shortage(problem) <= unlimited.shortage(problem)
+  }
+
+  if problem.demand.limits.backlog is none { return best_for_phones(problem) }
+  best_within_limits(problem, phones_first)
+}
+
+// Limits on people that a plan already keeps never get a worse one. That `might_keep_limits` is
+// true of every such plan is only tested.
+pub proof fn kept_limits_do_no_harm(problem: Problem) {
+  claim if best_draft(problem.without_limits_on_people()) returns unlimited {
+    if best_draft(problem) returns limited {
+      if unlimited.keeps_limits(problem)
+          and might_keep_limits(problem.without_limits_on_people(), problem) {
+        limited.score(problem) <= unlimited.score(problem)
+      }
+    }
+  }
+}
+
+// For a problem that has no limit on the backlog.
+fn best_for_phones(problem: Problem) -> Draft { best_within_limits(problem, search) }
+
+// A limit on people changes the search's path, and can lead it away from a plan that keeps the
+// limit anyway. So the day is also planned with fewer limits.
+fn best_within_limits(problem: Problem, plan: fn(Problem) -> Draft) -> Draft {
+  claim if plan(problem) returns own { result.score(problem) <= own.score(problem) }
+  claim every looser in [problem.without_total_limit(), problem.without_limits_on_people()] {
+    if might_keep_limits(looser, problem)
+        and plan(looser) returns other
+        and other.keeps_limits(problem) {
+      result.score(problem) <= other.score(problem)
+    }
+  }
+
+  by_kind = problem.without_total_limit()
+  unlimited = problem.without_limits_on_people()
+  var best = plan(problem)
+  if by_kind != problem and might_keep_limits(by_kind, problem) {
+    best = better_within_limits(problem, best, plan(by_kind))
+  }
+
+  if unlimited != by_kind and might_keep_limits(unlimited, problem) {
+    best = better_within_limits(problem, best, plan(unlimited))
+  }
+
+  best
+}
+
+// The search adds shifts for as long as there's room and use for one. So some plans are sure to
+// break the limits, and those can take far longer to find than one that keeps them.
+fn might_keep_limits(looser: Problem, problem: Problem) -> Bool {
+  not looser.wants_more_than(problem.most_people())
+}
+
+fn better_within_limits(problem: Problem, take best: Draft, take other: Draft) -> Draft {
+  claim result.score(problem) <= best.score(problem)
+  claim if other.keeps_limits(problem) { result.score(problem) <= other.score(problem) }
+
+  if other.keeps_limits(problem) { better(problem, best, other) } else { best }
+}
+
+// For a problem that has a limit on the backlog.
+fn phones_first(problem: Problem) -> Draft {
+  claim if best_for_phones(problem.without_backlog_limit()) returns unlimited {
     result.shortage(problem) <= unlimited.shortage(problem)
   }
 
   first = search(problem)
-  if problem.demand.limits.backlog is none or first.shortage(problem).is_zero() { return first }
+  if first.shortage(problem).is_zero() { return first }
 
   // Looking for time for tickets can lead the search away from a tight fit for the phones. So fit
   // the phones alone, and then see what can be done for the tickets from there.
-  for_phones = search(problem.without_backlog_limit())
+  for_phones = best_for_phones(problem.without_backlog_limit())
   if first.shortage(problem) <= for_phones.shortage(problem) { return first }
   better(problem, for_phones, topped_up(for_phones, problem))
 }
@@ -42,6 +107,7 @@ fn best_draft(problem: Problem) -> Draft {
 fn better(problem: Problem, take one: Draft, take other: Draft) -> Draft {
   claim result.score(problem) <= one.score(problem)
     and result.score(problem) <= other.score(problem)
+  claim result.shortage(problem) <= one.shortage(problem)
   claim result.empty_slots(problem) == min(one.empty_slots(problem), other.empty_slots(problem))
 
   if other.score(problem) < one.score(problem) { other } else { one }

@@ -142,6 +142,31 @@ test "a total that a plan keeps never gets a worse one, whatever each kind's lim
   expect rank(choose_shifts(rules, asked.with_people(before.size)), asked) <= rank(before, asked)
 }
 
+test "a plan that keeps the limits is never ruled out unseen" (day: Workload, most: [Need?; 4]) {
+  set_time_limit(120s)
+  var rules = day.kinds.map(kind => kind.rule())
+  for index, edit each in rules { each.max_people = most[index] }
+  looser = Problem(rules, day.demand())
+  found = best_draft(looser)
+  for index, edit each in rules {
+    each.max_people = found.shifts.count(one => one.rule == index)
+  }
+
+  tightest = Problem(rules, day.demand().with_people(found.shifts.size))
+  expect found.keeps_limits(tightest) and might_keep_limits(looser, tightest)
+}
+
+test "the plan without limits is ruled out just when the people are too few, by either limit" {
+  people = each(0..=6)
+  var too_long = rule(480, []), hour = rule(60, [])
+  var asked = Demand { ..demand([3, 3]), arrivals: [0, 6] }  // Two more people would clear these.
+  asked.limits.backlog = each(none, some(Size(0)))
+  if each(true, false) { hour.max_people = people } else { asked.limits.people = people }
+  problem = Problem([too_long, hour], asked)
+  enough = if asked.limits.backlog is none { 3 } else { 5 }
+  expect might_keep_limits(problem.without_limits_on_people(), problem) == (people >= enough)
+}
+
 test "hours are added for tickets only under a limit, and after the tickets arrive" {
   rules = [rule(60, [])]
   late_tickets = Demand { ..demand([1, 1, 0, 0]), arrivals: [0, 0, 12, 0] }  // Two hours of work.
