@@ -200,8 +200,10 @@ pub fn Draft.shortage(self, problem: Problem) -> Shortage {
 
   var empty_slots: Size = 0, squares: Size = 0
   for slot in 0..@working.size {
+    short = @short(problem, slot)
+    if short == 0 { continue }
     if @is_empty_at(problem, slot) { empty_slots += 1 }
-    squares += @short(problem, slot).pow(2)
+    squares += short.pow(2)
   }
 
   Shortage { empty_slots, squares }

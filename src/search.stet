@@ -291,9 +291,11 @@ fn fill(edit draft: Draft, problem: Problem, weights: Weights, round: Round, edi
     excess = draft.excess(problem)
     worth = Worth(grid.slots, slot => {
       helps_tickets = excess.seconds > 0 and slot >= excess.first_slot
-      bonus = if draft.is_empty_at(problem, slot) { weights.empty } else { 0 }
-      gain = (draft.gain(problem, slot) + bonus) * weights.slots[slot]
-      value = if gain == 0 and helps_tickets { weights.tickets } else { gain }
+      var value = if helps_tickets { weights.tickets } else { 0 }
+      if draft.short(problem, slot) > 0 {
+        bonus = if draft.is_empty_at(problem, slot) { weights.empty } else { 0 }
+        value = (draft.gain(problem, slot) + bonus) * weights.slots[slot]
+      }
 
       // The random part breaks ties, so that a round doesn't just put back what it took out.
       if value > 0 { value * (64 + rng.below(16)) } else { 0 }
