@@ -1,14 +1,9 @@
 # Notes
 
 ## Open questions
-- **What does "one fewer person" mean?** It could be one fewer on the phones at each moment, or one
-  shift that nobody fills. The report gives both.
-- **Should tickets ever add shifts?** The spec gives them the quiet periods, so by default they
-  don't. They do if the manager sets a limit on the backlog.
-- **Can several people share one ticket?** They can, since time on tickets is pooled. So eight people
-  finish a 4-hour ticket in half an hour, which flatters a desk with few, long tickets.
-- **Should a desk that never closes have shifts that run from one day into the next?** It has none,
-  so everyone changes over at once.
+- **Should rule 10 also cover a `max_people` that's added to other limits, or a limit that's
+  lowered?** It doesn't, so either can still get a worse plan, even if the plan before kept it.
+  Covering them would take a search for every looser set of limits, or an exact one.
 
 ## Rules that must always hold
 1. Someone who is on a break or on ticket work is never counted as being on the phones.
@@ -40,14 +35,19 @@
   window in the desk's file. So rules in quarter hours give times in quarter hours.
 - A break's window has to leave some work before and after it. Two breaks may run back to back if
   their windows allow it.
+- Tickets get the quiet periods, and add shifts only under `--max-backlog`.
 - Tickets can be worked on from the start of the half hour in which they arrive.
-- Time on tickets is pooled, and work on an unfinished ticket is kept for the next half hour or day.
+- Time on tickets is pooled, so several people can share one. Work on an unfinished ticket is kept
+  for the next half hour or day.
 - Once there are enough people on tickets to clear the backlog, the rest stay on the phones.
 - Plans rank, in order, by: fewer empty minutes, a shortage that's spread more thinly, a backlog
   nearer its limit, fewer scheduled hours (breaks included), and fewer people. So the phones are
   answered even if that lowers the day's service. Limits and break windows still bind.
 - A shortage that can't be avoided is spread thinly, so two periods that are one short are preferred
   to one that's two short. No hours are given up for better service in others.
+- The search needn't be exact. Apart from rule 10, it may miss the best plan.
+- "One fewer person" has two meanings, and the report gives both: one fewer on the phones at each
+  moment, and one shift that nobody fills.
 - When a shift goes unfilled, the other shifts and breaks stay put, and ticket work gives way to the
   phones.
 - The service is 0% when the people on the phones can't keep up with the calls at all.

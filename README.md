@@ -35,6 +35,21 @@ The exit code is 0 if the plan meets its targets, 1 if a period is understaffed 
 its limit, 2 for bad input, and 3 if the report couldn't be written. A closed pipe, as with `| head`,
 ends it by SIGPIPE.
 
+## How a plan is chosen
+
+Of the plans that it finds within the limits and the break windows, it prefers, in this order:
+1. The fewest empty minutes, which have calls and nobody on the phones. An open desk has to answer,
+   even if that lowers the day's service. Any that remain are shown as understaffed.
+2. The shortage that's spread most thinly. Two short is worse than one short for twice as long.
+3. The backlog that's least over `--max-backlog`.
+4. The fewest hours, and then the fewest people.
+
+No shift runs from one day into the next. On a desk that never closes, everyone changes over at
+once, so begin its days at a handover time.
+
+Time on tickets is pooled, so eight people finish a 4-hour ticket in half an hour. **That flatters a
+desk with few, long tickets,** where people can't really share the work.
+
 ## The two files
 
 **Volumes** are CSV, as in [examples/monday.csv](examples/monday.csv), with a row for every half hour
@@ -74,9 +89,13 @@ The backlog is carried from one day to the next.
 - The first day opens with `--backlog`, and each later one with just what the day before closed with.
 - The exit code is 0 if no day has an understaffed minute or ends over `--max-backlog`, and otherwise 1.
 
-**Proved** of the search: `--max-backlog` never leaves the phones shorter than the search leaves them
-without it. That's by the search's own measure, in which two short is worse than one short for twice
-as long, so the understaffed minutes can be more. That the measure fits the shifts is only tested.
+**Proved** of the search, by its own counts of who is working. That they fit the shifts is only tested.
+- When it chooses between two finished tries, it keeps one with the fewest empty minutes.
+- `--max-backlog` never leaves the phones shorter than the search leaves them without it. That goes
+  by 1 and then 2 in the order above, so the understaffed minutes can be more.
+- If a day's plan with no limits on people keeps all of them, the plan with them ranks at least as
+  well, given the same opening backlog and `--max-backlog`. The proof leaves out one shortcut: that
+  plan isn't looked for if the people allowed would be too few even working all day with no breaks.
 
 **Where the proofs stop:** they start from what was read and end at the plan, before it's put into
 words. They don't say that a run ends, or that it ends without a panic. By Erlang C they mean
@@ -91,6 +110,9 @@ words. They don't say that a run ends, or that it ends without a panic. By Erlan
 - That the recurrence agrees with the textbook's Erlang C formula.
 - The search: that it covers the need where it can, and keeps the limits on people and backlog. On
   small days it's compared with trying every plan.
+- That no step within a try keeps a plan with more empty minutes than one it had found.
+- That the shortcut above never skips a plan that keeps the limits, and that adding a `--max-people`
+  that the plan keeps never makes it worse when the desk has its own `max_people`.
 - That spare time goes to tickets, and who is given them.
 - The printed service and the figures for one fewer person. Only the table of Erlang C figures that
   they're worked out from is proved.
@@ -98,8 +120,11 @@ words. They don't say that a run ends, or that it ends without a panic. By Erlan
 - Printing. The tests read the report back, for generated desks and days, and compare it with a plain
   model of the printed shifts.
 
-The search doesn't promise the best plan. It may use a few more hours than it has to, or show a small
-shortage under a very tight limit on people that another plan would avoid, most of all when each
-kind of shift has its own limit. Erlang C assumes that
-nobody hangs up and that no queue is left over from earlier, so take its figures as estimates,
-most of all during and just after an understaffed period.
+The search doesn't promise the best plan. It may use a few more hours than it has to. Under limits on
+people that the plan without them doesn't keep, it may also show a shortage, or even empty minutes,
+that another plan would avoid. Lowering a limit, or adding a `max_people` to other limits, can get a
+worse plan even if the plan before kept it. A day with limits on people is usually searched without
+them too, which takes two or three times as long.
+
+Erlang C assumes that nobody hangs up and that no queue is left over from earlier, so take its figures
+as estimates, most of all during and just after an understaffed period.
