@@ -111,6 +111,7 @@ words. They don't say that a run ends, or that it ends without a panic. By Erlan
 - The search: that it covers the need where it can, and keeps the limits on people and backlog. On
   small days it's compared with trying every plan.
 - That no step within a try keeps a plan with more empty minutes than one it had found.
+- Taking the limits on people off a day, and checking that day's plan against them.
 - That the shortcut above never skips a plan that keeps the limits, and that adding a `--max-people`
   that the plan keeps never makes it worse when the desk has its own `max_people`.
 - That spare time goes to tickets, and who is given them.
