@@ -1,9 +1,7 @@
 # Notes
 
 ## Open questions
-- **Should rule 10 also cover a `max_people` that's added to other limits, or a limit that's
-  lowered?** It doesn't, so either can still get a worse plan, even if the plan before kept it.
-  Covering them would take a search for every looser set of limits, or an exact one.
+None.
 
 ## Rules that must always hold
 1. Someone who is on a break or on ticket work is never counted as being on the phones.
@@ -20,7 +18,12 @@
    are the minutes that need someone and have nobody on the phones.
 10. If a day's plan without limits on people keeps all of those limits, the plan with them ranks at
     least as well, given the same opening backlog and `--max-backlog`. The same goes for adding just
-    `--max-people` to a plan that keeps it.
+    `--max-people` to a plan that keeps it. It needn't hold of a limit that's lowered, or of a
+    `max_people` that's added to other limits. Rules 8 and 10 compare runs that keep the same shifts.
+11. Every kept shift is in the plan, as many times as it was given, with the hours and any breaks
+    that were given, even if nothing needs it.
+12. A plan printed by `--csv`, and given back by `--keep` and `--keep-only` with the same inputs,
+    gives the same CSV and exit code.
 
 ## Other rules
 - The answer target applies to every half hour, and not just to the day's average.
@@ -30,9 +33,11 @@
   compared exactly, so `Mon` and `mon` are two days.
 - Each day is planned by itself, and no shift runs from one into the next. A desk that never closes
   should begin its days at a handover time.
-- Shifts last at least half an hour. They start on a half hour, or end at closing time.
+- Shifts last at least half an hour. Those that the program adds start on a half hour, or end at
+  closing time. A kept one starts at any minute, at the first such time from the day's opening on.
 - Breaks and ticket work keep to the longest step that divides a half hour and every length and
-  window in the desk's file. So rules in quarter hours give times in quarter hours.
+  window in the desk's file, and that day's kept times. So if those are all in quarter hours, the
+  plan is too.
 - A break's window has to leave some work before and after it. Two breaks may run back to back if
   their windows allow it.
 - Tickets get the quiet periods, and add shifts only under `--max-backlog`.
@@ -60,3 +65,18 @@
   columns may have the same name.
 - Fractions take a point. Between semicolons, a number like 1.500 is refused, as it may mean 1500.
 - An unknown name in the desk's file is refused.
+- A kept shift counts like any other: in the ranking, coverage, ticket work, "one fewer person",
+  `--max-people` and its kind's `max_people`.
+- Blank breaks are placed for each person separately. A `-`, as the report writes it, means that the
+  shift has none. Given breaks have to be in the order they're taken.
+- A blank `kind` is the first that fits the length and any given breaks, even if its `max_people` is
+  used up and a later kind has room.
+- `--keep-only` needs `--keep`. It adds no shifts, even under `--max-backlog`, but still places
+  breaks and ticket work.
+- The kept file is read as the volumes are. A header alone keeps nothing. A file with no `start` and
+  `length` in its header is refused, even an empty one.
+- A kept row that's malformed, names an unknown day, runs outside the hours of a day that it applies
+  to or doesn't fit its kind is refused before any day is printed. So are kept shifts that alone
+  exceed a limit on people, including the default `--max-people`.
+- With `--keep`, every day's report counts its kept and added shifts, even if it keeps none.
+- `--csv` prints its header even if there are no shifts, and writes a day's name just as it was read.
