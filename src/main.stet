@@ -16,6 +16,7 @@ data Options {
   backlog: Tickets = 0,  // tickets that are waiting at the start
   max_people: People = default_people,  // plan at most this many shifts a day
   max_backlog: Tickets?,  // add hours until each day carries forward at most this many tickets
+  csv: Bool,  // print the shifts as CSV, in place of the report
 }
 
 type Tickets = Int where 0 <= it <= 1_000_000_000
@@ -72,7 +73,15 @@ fn print_plans(settings: Desk, days: [Day], options: Options) -> Bool {
   }
 
   // Each plan goes to the report as it is.
-  claim if succeeds { report.describe.calls.size == days.size }
+  claim if succeeds {
+    report.describe.calls.size == (if options.csv { 0 } else { days.size })
+      and report.csv_rows.calls.size == (if options.csv { days.size } else { 0 })
+  }
+
+  claim before report.csv_rows(shown) {
+    last plan_day returned planned and identical(shown, planned)
+  }
+
   claim before report.describe(used, shown) {
     identical(used, settings) and last plan_day returned planned and identical(shown, planned)
   }
@@ -80,12 +89,13 @@ fn print_plans(settings: Desk, days: [Day], options: Options) -> Bool {
   limits = Limits { people: options.max_people, backlog: options.max_backlog }
   var meets_targets = true, waiting = Backlog(options.backlog, settings.ticket_handle_seconds)
   io.with_stdout(print => {
+    if options.csv { print(report.csv_header) }
     for index, day in days {
       planned = plan_day(settings, day, waiting, limits)
       waiting = planned.ledger.closing
       if not planned.meets_targets() { meets_targets = false }
-      if index > 0 { print("\n") }
-      print(report.describe(settings, planned))
+      if index > 0 and not options.csv { print("\n") }
+      print(if options.csv { report.csv_rows(planned) } else { report.describe(settings, planned) })
     }
   }) catch e {
     fail Failure.lost_output("the report is incomplete: {e.text()}")

@@ -222,6 +222,33 @@ test "a target of 0.8 is refused, since it means 80% in a spreadsheet" with scen
   })
 }
 
+const csv_header = "day,start,length,kind,breaks,ticket_work\n"
+
+test "--csv prints the report's shifts in its place" with scenarios {
+  with_tool(() => {
+    expect run_command("day desk --csv") == CommandResult {
+      stdout: csv_header
+        + ",09:00,1:30,1,09:30-09:45,10:00-10:30\n"
+        + ",09:00,1:30,1,09:30-09:45,\n"
+        + ",09:00,1:30,1,09:45-10:00,\n"
+        + ",09:00,1:30,1,09:45-10:00,\n",
+    }
+  })
+}
+
+test "--csv has one header, quotes only where it must, and keeps the exit code" with scenarios {
+  with_tool(() => {
+    expect run_short_days([(5, 0)], "--csv --max-people 0")
+      == CommandResult { exit_code: 1, stdout: csv_header }
+    names = [`"Fri, ""late"""`, "=Sat; early"]
+    write_file("week", "day,time,calls,tickets\n{names[0]},09:00,5,0\n{names[1]},23:30,1,0")
+    expect run_command("week slow --csv") == CommandResult {
+      exit_code: 1,
+      stdout: "{csv_header}{names[0]},09:00,0:30,1,,\n{names[1]},23:30,0:30,1,,\n",
+    }
+  })
+}
+
 // Changes one byte of an input, or cuts the input short there.
 fn damaged(text: Str, position: u16, new_byte: u8?) -> List<u8> {
   var bytes = copy text.bytes

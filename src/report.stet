@@ -1,4 +1,5 @@
-// Writes the report that the manager reads.
+// Writes the report that the manager reads, or just the shifts as CSV.
+import csv
 import printf
 import unicode { format_table }
 import ./absence { Absence }
@@ -23,10 +24,33 @@ pub fn describe(desk: Desk, plan: Plan) -> Text {
   sections.filter(section => not section.is_empty()).join("\n")
 }
 
+pub const csv_header = "day,start,length,kind,breaks,ticket_work\n"
+
+// A day's name is written unaltered, so that it still matches the volumes when it's read back.
+pub fn csv_rows(plan: Plan) -> Text {
+  var writer = csv.Writer.for_programs(',', line_ending: :lf)
+  for duty in plan.duties {
+    writer.write_row([
+      plan.day.name,
+      plan.day.time(duty.shift.span.start),
+      length_text(duty.shift.span.length()),
+      "{duty.shift.rule + 1}",
+      joined_times(plan, duty.shift.breaks),
+      joined_times(plan, duty.ticket_work),
+    ])
+  }
+
+  writer.take_text()
+}
+
 fn times(plan: Plan, span: Span) -> Text { "{plan.day.time(span.start)}-{plan.day.time(span.end)}" }
 
+fn joined_times(plan: Plan, spans: [Span]) -> Text {
+  spans.map(span => times(plan, span)).join(" ")
+}
+
 fn list_of_times(plan: Plan, spans: [Span]) -> Text {
-  if spans.is_empty() { "-" } else { spans.map(span => times(plan, span)).join(" ") }
+  if spans.is_empty() { "-" } else { joined_times(plan, spans) }
 }
 
 fn summary(desk: Desk, plan: Plan) -> Text {
