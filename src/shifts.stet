@@ -8,8 +8,13 @@ pub fn Span.covers(self, time: Int) -> Bool { @start <= time < @end }
 
 pub fn Span.length(self) -> Int { @end - @start }
 
+pub fn Span.moved(self, change: Int) -> Span { Span { start: @start + change, end: @end + change } }
+
 // `rule` is a position in the desk's list of permitted shifts.
 pub data Shift { rule: Size, span: Span, breaks: List<Span> }
+
+// A shift that has to be in the plan. If `breaks` is none, the search places them.
+pub data Kept { rule: Size, span: Span, breaks: List<Span>? }
 
 // When the next break or the end of the shift comes. It's none unless the person is working now.
 pub fn Shift.works_until(self, time: Int) -> Int? {

@@ -57,17 +57,29 @@ pub fn parse(text: Str) -> List<Day> {
 fn read_rows(text: Str) -> List<(Int, Row)> {
   var rows = List<(Int, Row)>()
   {
-    var reader = csv.named_reader(text, csv.guess_separator(text))
-    reader.rename_columns(name => name.trim().lower_ascii())
-    while reader.next() {
-      if reader.row.all(cell => cell.is_blank()) { continue }
-      rows.push((reader.line, decode_row(reader)))
-    }
+    var reader = open_reader(text)
+    while next_row(edit reader) { rows.push((reader.line, decode_row(reader))) }
   } catch e {
     fail Invalid { message: "{e}" }
   }
 
   rows
+}
+
+// Takes a spreadsheet's export as it is. The kept shifts are read this way too.
+pub fn open_reader(text: Str) -> csv.Reader {
+  var reader = csv.named_reader(text, csv.guess_separator(text))
+  reader.rename_columns(name => name.trim().lower_ascii())
+  reader
+}
+
+// Moves to the next row that isn't blank, and returns whether there is one.
+pub fn next_row(edit reader: csv.Reader) -> Bool {
+  while reader.next() {
+    if not reader.row.all(cell => cell.is_blank()) { return true }
+  }
+
+  false
 }
 
 fn decode_row(reader: csv.Reader) -> Row {

@@ -1,0 +1,185 @@
+// Reads the CSV file of shifts that have to be in the plan.
+import csv
+import ./clock { day_minutes, length_text }
+import ./desk { Hours, People, ShiftRule }
+import ./shifts { Kept, Shift, Span }
+import ./volumes { Day, Invalid }
+
+// The file's rows, by the day that they name. Those for every day are under "".
+pub type Roster { by_day: Map<Text, List<Entry>> }
+
+// A row may apply to days that open at different times, so its times are counted from midnight.
+data Entry { shift: Kept, people: Count }
+
+type Count = Int where it >= 1
+
+data Row {
+  day: Text = "",
+  start: Text,
+  length: Hours,
+  people: Count?,
+  breaks: Text = "",
+  kind: Count?,
+}
+
+Row is csv.Csv
+
+pub fn parse(text: Str, rules: [ShiftRule], days: [Day], max_people: People) -> Roster {
+  positions = Map.of(List.filled_by(days.size, index => index), index => (days[index].name, index))
+  var roster = Roster { by_day: Map() }
+  for (line, row) in read_rows(text) {
+    {
+      entry = Entry { shift: row.shift(rules), people: row.people else 1 }
+      if row.day.is_empty() {
+        for day in days { entry.check_hours(day) }
+      } else {
+        index = positions.get(row.day)
+          else fail Invalid { message: "the volumes have no day named \"{row.day}\"" }
+        entry.check_hours(days[index])
+      }
+
+      roster.by_day.get_or_insert(row.day, []).push(entry)
+    } catch e {
+      fail Invalid { message: "line {line}: {e.message}" }
+    }
+  }
+
+  for day in days { roster.check_limits(day, rules, max_people) }
+  roster
+}
+
+// One shift for each person. They stay in the file's order, which a saved plan relies on.
+pub fn Roster.kept_on(self, day: Day) -> List<Kept> {
+  @entries(day).flat_map(entry => List.filled(entry.people, entry.shift_on(day)))
+}
+
+fn Roster.entries(self, day: Day) -> List<Entry> {
+  var found = List<Entry>()
+  if @by_day.get("") is some(daily) { found.extend(daily) }
+  if not day.name.is_empty() and @by_day.get(day.name) is some(own) { found.extend(own) }
+  found
+}
+
+// Returns each row with its line number.
+fn read_rows(text: Str) -> List<(Int, Row)> {
+  options = csv.RecordOptions {
+    allow_missing: ["day", "people", "breaks", "kind"],
+    trim_cells: true,
+  }
+
+  var rows = List<(Int, Row)>()
+  {
+    var reader = volumes.open_reader(text)
+
+    // Otherwise a shift with no header above it would pass for a header, and be lost.
+    if not reader.names.has("start") or not reader.names.has("length") {
+      fail Invalid { message: "line {reader.line}: the header needs the columns start and length" }
+    }
+
+    while volumes.next_row(edit reader) { rows.push((reader.line, reader.decode<Row>(options))) }
+  } catch e {
+    fail Invalid { message: "{e}" }
+  }
+
+  rows
+}
+
+fn Row.shift(self, rules: [ShiftRule]) -> Kept {
+  start = next_time(@start, 0) else fail Invalid { message: "start must be a time, like 08:15" }
+  span = Span { start, end: start + @length.minutes }
+  breaks = if @breaks.is_blank() { none } else { some(parse_breaks(@breaks, start)) }
+  if @kind is some(kind) and kind > rules.size {
+    fail Invalid { message: "kind is {kind}, but the desk permits only {rules.size}" }
+  }
+
+  var misfits = List<Text>()
+  for index, rule in rules {
+    if rule.length != @length or (@kind is some(kind) and kind != index + 1) { continue }
+    if breaks is some(given)
+        and not Shift { rule: index, span, breaks: given }.follows(rules, span.end) {
+      misfits.push("kind {index + 1}, which has {breaks_wanted(rule, start)}")
+    } else {
+      return Kept { rule: index, span, breaks }
+    }
+  }
+
+  if not misfits.is_empty() {
+    fail Invalid { message: "the breaks don't fit {misfits.join("; or ")}" }
+  }
+
+  kind = @kind else fail Invalid { message: "no permitted shift has a length of {@length}" }
+  fail Invalid { message: "kind {kind} has a length of {rules[kind - 1].length}, not {@length}" }
+}
+
+fn breaks_wanted(rule: ShiftRule, start: Int) -> Text {
+  if rule.breaks.is_empty() { return "none" }
+  windows = rule.breaks.map(each => {
+    "{each.minutes} minutes starting from {clock.time_text(start + each.earliest_start.minutes)}"
+      + " to {clock.time_text(start + each.latest_start.minutes)}"
+  })
+
+  windows.join(", then ")
+}
+
+fn parse_breaks(cell: Str, shift_start: Int) -> List<Span> {
+  if cell == "-" { return [] }  // This is how the report writes a shift with no breaks.
+  cell.words().list().map(word => {
+    parse_span(word, shift_start)
+      else fail Invalid { message: "breaks must be times, like 10:15-10:30 12:00-12:30" }
+  })
+}
+
+fn parse_span(text: Str, from: Int) -> Span? {
+  (first, second) = text.cut('-')
+  start = try next_time(first, from)
+  Span { start, end: try next_time(try second, start) }
+}
+
+// Reads a clock time, as the first such time from `from` on.
+fn next_time(text: Str, from: Int) -> Int? {
+  time = try clock.parse(text)
+  if time < day_minutes { from + (time - from).floor_mod(day_minutes) } else { none }
+}
+
+// The same shift, with its times counted from this day's opening.
+fn Entry.shift_on(self, day: Day) -> Kept {
+  change = (@shift.span.start - day.opens).floor_mod(day_minutes) - @shift.span.start
+  Kept {
+    rule: @shift.rule,
+    span: @shift.span.moved(change),
+    breaks: @shift.breaks.map(given => given.map(span => span.moved(change))),
+  }
+}
+
+fn Entry.check_hours(self, day: Day) {
+  span = @shift_on(day).span
+  if span.end <= day.minutes() { return }
+  fail Invalid {
+    message: "{day.time(span.start)}-{day.time(span.end)} runs outside the opening hours"
+      + "{on_day(day)}, {day.time(0)}-{day.time(day.minutes())}",
+  }
+}
+
+// It adds up rows, and not people, so that a huge count is refused before it takes any memory.
+fn Roster.check_limits(self, day: Day, rules: [ShiftRule], max_people: People) {
+  var by_rule = rules.map(_ => i128(0))
+  for entry in @entries(day) { by_rule[entry.shift.rule] += entry.people }
+  for index, people in by_rule {
+    if rules[index].max_people is some(most) and people > most {
+      fail Invalid {
+        message: "kept shifts of kind {index + 1} come to {people}{on_day(day)},"
+          + " but its max_people is {most}",
+      }
+    }
+  }
+
+  if by_rule.sum() > max_people {
+    fail Invalid {
+      message: "kept shifts come to {by_rule.sum()}{on_day(day)}, but --max-people is {max_people}",
+    }
+  }
+}
+
+fn on_day(day: Day) -> Text {
+  if day.name.is_empty() { "" } else { " on {day.name}" }
+}
