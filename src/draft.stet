@@ -96,7 +96,7 @@ pub fn Cost.plus(self, shape: Shape) -> Cost {
 
 // Some shifts, with the number of people who are working or on a break in each slot.
 pub type Draft {
-  pub readonly shifts: List<Shift> = [],
+  pub readonly added: List<Shift> = [],
   pub readonly working: List<Int>,
   pub readonly on_break: List<Int>,
   people_by_rule: List<Int>,
@@ -110,19 +110,19 @@ pub fn Draft.new(problem: Problem) -> Draft {
 
 pub fn Draft.add(edit self, take shift: Shift) {
   @tally(shift, 1)
-  @shifts.push(shift)
+  @added.push(shift)
 }
 
 // The last shift takes the place of the one that's removed.
 pub fn Draft.remove(edit self, index: Size) -> Shift {
-  shift = @shifts.swap_remove(index)
+  shift = @added.swap_remove(index)
   @tally(shift, -1)
   shift
 }
 
-// Drops the shifts that were added after the first `kept`, and puts back those that were removed.
-pub fn Draft.undo(edit self, kept: Size, removed: [Shift]) {
-  while @shifts.size > kept { _ = @remove(@shifts.size - 1) }
+// Drops the shifts that were added after the first `staying`, and puts back the removed ones.
+pub fn Draft.undo(edit self, staying: Size, removed: [Shift]) {
+  while @added.size > staying { _ = @remove(@added.size - 1) }
   for shift in removed { @add(shift) }
 }
 
@@ -173,18 +173,18 @@ pub fn Draft.excess(self, problem: Problem) -> Excess {
 
 // Whether the limits leave room for another shift of this rule.
 pub fn Draft.has_room(self, problem: Problem, rule: Size) -> Bool {
-  if @shifts.size >= problem.demand.limits.people { return false }
+  if @added.size >= problem.demand.limits.people { return false }
   if problem.people_by_rule[rule] is some(most) and @people_by_rule[rule] >= most { return false }
   true
 }
 
 pub fn Draft.keeps_limits(self, problem: Problem) -> Bool {
-  @shifts.size <= problem.demand.limits.people and every rule, limit in problem.people_by_rule {
-    if limit is some(most) { @shifts.count(shift => shift.rule == rule) <= most } else { true }
+  @added.size <= problem.demand.limits.people and every rule, limit in problem.people_by_rule {
+    if limit is some(most) { @added.count(shift => shift.rule == rule) <= most } else { true }
   }
 }
 
-pub fn Draft.cost(self) -> Cost { Cost { slots: @scheduled_slots, people: @shifts.size } }
+pub fn Draft.cost(self) -> Cost { Cost { slots: @scheduled_slots, people: @added.size } }
 
 // The slots that need someone and have nobody working.
 pub spec fn Draft.empty_slots(self, problem: Problem) -> Int {

@@ -14,7 +14,7 @@ pub fn choose_shifts(rules: [ShiftRule], demand: Demand) -> List<Shift> {
   claim every shift in result { is_permitted(shift, rules, demand.open_minutes()) }
 
   problem = Problem(rules, demand)
-  var chosen = best_draft(problem).shifts.map(shift => problem.grid.in_minutes(shift))
+  var chosen = best_draft(problem).added.map(shift => problem.grid.in_minutes(shift))
   chosen.sort_by(shift => (shift.span.start, shift.span.end, shift.breaks.map(span => span.start)))
   if not chosen.all(shift => shift.follows(rules, demand.open_minutes())) {
     panic("the search proposed a shift that isn't permitted")
@@ -158,17 +158,17 @@ fn explore(problem: Problem, edit rng: Rng) -> Draft {
   for _ in 0..rounds(draft) {
     measure = choose_measure(problem, best.score, edit rng)
     var removed = List<Size>()
-    for _ in 0..min(1 + rng.below(most_swapped), draft.shifts.size) {
+    for _ in 0..min(1 + rng.below(most_swapped), draft.added.size) {
       index = least_missed(draft, problem, weights, measure, edit rng)
       _ = draft.remove(index)
       removed.push(index)
     }
 
-    kept = draft.shifts.size
+    staying = draft.added.size
     budget = if best.score.meets_demand() { some(best.score.cost) } else { none }
     fill(edit draft, problem, weights, Round { measure, budget }, edit rng)
     score = draft.score(problem)
-    best.follow(draft, score, Swap { removed, added: copy draft.shifts[kept..] })
+    best.follow(draft, score, Swap { removed, added: copy draft.added[staying..] })
     weights.raise(draft, problem, score)
   }
 
@@ -182,7 +182,7 @@ data Best { draft: Draft, score: Score, missed: List<Swap>? = some([]) }
 data Swap { removed: List<Size>, added: List<Shift> }
 
 fn Best.follow(edit self, latest: Draft, score: Score, take swap: Swap) {
-  if @missed is some(swaps) and swaps.size > latest.shifts.size { @missed = none }
+  if @missed is some(swaps) and swaps.size > latest.added.size { @missed = none }
   if edit @missed is some(swaps) { swaps.push(swap) }
   if score >= @score { return }
 
@@ -206,19 +206,19 @@ fn settle(edit draft: Draft, problem: Problem, edit rng: Rng) {
   for _ in 0..rounds(draft) / 2 {
     before = draft.score(problem)
     var removed = List<Shift>()
-    for _ in 0..min(1 + rng.below(most_swapped), draft.shifts.size) {
-      removed.push(draft.remove(rng.below(draft.shifts.size)))
+    for _ in 0..min(1 + rng.below(most_swapped), draft.added.size) {
+      removed.push(draft.remove(rng.below(draft.added.size)))
     }
 
-    kept = draft.shifts.size
+    staying = draft.added.size
     round = Round { measure: if rng.chance(0.5) { :per_hour } else { :per_person }, budget: none }
     fill(edit draft, problem, weights, round, edit rng)
-    if draft.score(problem) > before { draft.undo(kept, removed) }
+    if draft.score(problem) > before { draft.undo(staying, removed) }
   }
 }
 
 // A fixed amount of work, and not a time limit, so that the plan doesn't depend on the machine.
-fn rounds(draft: Draft) -> Int { 1000 * min(draft.shifts.size, 300) + 10 * draft.shifts.size }
+fn rounds(draft: Draft) -> Int { 1000 * min(draft.added.size, 300) + 10 * draft.added.size }
 
 // How much it matters to cover each slot, and to have spare time for tickets. `empty` is added to
 // the gain of a slot that needs someone and has nobody.
@@ -277,9 +277,9 @@ fn least_missed(
     if slot >= excess.first_slot { weights.tickets } else { 0 }
   })
 
-  drawn = List.filled_by(1 + rng.below(10), _ => rng.below(draft.shifts.size))
+  drawn = List.filled_by(1 + rng.below(10), _ => rng.below(draft.added.size))
   drawn.min_by(index => {
-    shift = draft.shifts[index]
+    shift = draft.added[index]
     measure.value(worth.of_shift(shift), shift.span.length())
   }) else panic("some shifts were drawn")
 }
@@ -316,10 +316,10 @@ fn fill(edit draft: Draft, problem: Problem, weights: Weights, round: Round, edi
 
 // Moves one shift's breaks at a time to where fewer others are on a break, until no move helps.
 fn stagger(edit draft: Draft, problem: Problem) {
-  outweighs_crowding = draft.shifts.size * problem.grid.slots
+  outweighs_crowding = draft.added.size * problem.grid.slots
   loop {
     before_pass = draft.score(problem)
-    for index in reverse 0..draft.shifts.size {
+    for index in reverse 0..draft.added.size {
       before = draft.score(problem)
       shift = draft.remove(index)
       worth = Worth(problem.grid.slots, slot => {
@@ -327,7 +327,7 @@ fn stagger(edit draft: Draft, problem: Problem) {
       })
 
       draft.add(problem.grid.shift(shift.rule, shift.span.start, worth))
-      if draft.score(problem) >= before { draft.undo(draft.shifts.size - 1, [shift]) }
+      if draft.score(problem) >= before { draft.undo(draft.added.size - 1, [shift]) }
     }
 
     if draft.score(problem) == before_pass { return }

@@ -149,10 +149,10 @@ test "a plan that keeps the limits is never ruled out unseen" (day: Workload, mo
   looser = Problem(rules, day.demand())
   found = best_draft(looser)
   for index, edit each in rules {
-    each.max_people = found.shifts.count(one => one.rule == index)
+    each.max_people = found.added.count(one => one.rule == index)
   }
 
-  tightest = Problem(rules, day.demand().with_people(found.shifts.size))
+  tightest = Problem(rules, day.demand().with_people(found.added.size))
   expect found.keeps_limits(tightest) and might_keep_limits(looser, tightest)
 }
 
@@ -184,8 +184,8 @@ test "a plan for the phones alone is topped up with the hours that the tickets n
   tickets = Demand { ..demand([1, 1, 0, 0], Limits { backlog: 0 }), arrivals: [0, 0, 12, 0] }
   problem = Problem([rule(60, [])], tickets)
   for_phones = search(problem.without_backlog_limit())
-  expect for_phones.shifts.map(each => each.span.start) == [0]
-  expect topped_up(for_phones, problem).shifts.map(each => each.span.start).sorted() == [0, 2, 2]
+  expect for_phones.added.map(each => each.span.start) == [0]
+  expect topped_up(for_phones, problem).added.map(each => each.span.start).sorted() == [0, 2, 2]
 }
 
 test "the hours for tickets go by their handling time, less any work that's been done" {
@@ -302,7 +302,7 @@ test "a draft's shortage is that of its shifts, and topping it up never makes it
   for draft in [found, again] {
     measured = draft.shortage(problem)
     expect (measured.empty_slots, measured.squares)
-      == shortage(draft.shifts.map(each => problem.grid.in_minutes(each)), need)
+      == shortage(draft.added.map(each => problem.grid.in_minutes(each)), need)
   }
 }
 
