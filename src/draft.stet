@@ -3,31 +3,56 @@ import ./backlog { Backlog }
 import ./clock { period_minutes }
 import ./desk { People, ShiftRule }
 import ./grid { Grid, Shape, Worth }
-import ./shifts { Shift }
+import ./shifts { Kept, Shift }
 
-// By half hour, the people who have to be on the phones and the tickets that arrive.
-pub data Demand { need: List<Size>, arrivals: List<Size>, opening: Backlog, limits: Limits }
-  where need.size == arrivals.size
+// By half hour, the people who have to be on the phones and the tickets that arrive. The kept
+// shifts are still in minutes.
+pub data Demand {
+  need: List<Size>,
+  arrivals: List<Size>,
+  opening: Backlog,
+  limits: Limits,
+  kept: List<Kept> = [],
+} where need.size == arrivals.size
 
-// What the manager allows each day: how many shifts, and how many tickets carried forward.
-pub data Limits { people: People = default_people, backlog: Size? = none }
+// What the manager allows each day: how many shifts, how many tickets carried forward, and whether
+// any shifts may be added to the kept ones.
+pub data Limits { people: People = default_people, backlog: Size? = none, may_add: Bool = true }
 
 // Far more than any desk has. It stops a mistyped volume or backlog from using up all memory.
 pub const default_people = 100_000
 
 pub fn Demand.open_minutes(self) -> Int { @need.size * period_minutes }
 
-// `need` is by slot. It's 0 where no shift could be working, so that the search doesn't chase
-// those slots. They're still reported as understaffed.
-pub data Problem { grid: Grid, need: List<Size>, demand: Demand, people_by_rule: List<People?> }
+// `need` is by slot. Where nobody else could be working, it stops at the kept people who are, so
+// that the search doesn't chase those slots. They're still reported as understaffed.
+pub data Problem {
+  grid: Grid,
+  need: List<Size>,
+  demand: Demand,
+  people_by_rule: List<People?>,
+  kept: List<Shift>,    // The demand's kept shifts, as each draft begins with them.
+  movable: List<Size>,  // The positions of those whose breaks the search has to place.
+}
 
 pub fn Problem.new(rules: [ShiftRule], demand: Demand) -> Problem {
-  grid = Grid(rules, demand.open_minutes())
-  need = List.filled_by(grid.slots, slot => {
-    if grid.can_cover(slot) { demand.need[slot * grid.slot_minutes / period_minutes] } else { 0 }
+  grid = Grid(rules, demand.open_minutes(), demand.kept)
+  kept = demand.kept.map(shift => grid.in_slots(shift))
+  var movable = List<Size>()
+  for index, shift in demand.kept {
+    has_choice = grid.shapes[shift.rule].windows.any(window => window.earliest < window.latest)
+    if shift.breaks is none and has_choice { movable.push(index) }
+  }
+
+  patterns = Set.of(movable.map(index => kept[index]))
+  need: List<Size> = List.filled_by(grid.slots, slot => {
+    wanted = demand.need[slot * grid.slot_minutes / period_minutes]
+    if demand.limits.may_add and grid.can_cover(slot) { return wanted }
+    if patterns.any(shift => grid.could_work(shift, slot)) { return wanted }
+    min(wanted, kept.count(shift => shift.works_until(slot) is not none))
   })
 
-  Problem { grid, need, demand, people_by_rule: rules.map(rule => rule.max_people) }
+  Problem { grid, need, demand, people_by_rule: rules.map(rule => rule.max_people), kept, movable }
 }
 
 pub fn Problem.without_backlog_limit(self) -> Problem {
@@ -96,6 +121,7 @@ pub fn Cost.plus(self, shape: Shape) -> Cost {
 
 // Some shifts, with the number of people who are working or on a break in each slot.
 pub type Draft {
+  pub readonly kept: List<Shift>,  // These stay in the problem's order.
   pub readonly added: List<Shift> = [],
   pub readonly working: List<Int>,
   pub readonly on_break: List<Int>,
@@ -105,7 +131,41 @@ pub type Draft {
 
 pub fn Draft.new(problem: Problem) -> Draft {
   nobody = List.filled(problem.grid.slots, 0)
-  Draft { working: nobody, on_break: nobody, people_by_rule: problem.grid.shapes.map(_ => 0) }
+  var draft = Draft {
+    kept: problem.kept,
+    working: nobody,
+    on_break: nobody,
+    people_by_rule: problem.grid.shapes.map(_ => 0),
+  }
+
+  for shift in problem.kept { draft.tally(shift, 1) }
+  draft
+}
+
+pub fn Draft.people(self) -> Int { @kept.size + @added.size }
+
+// The kept shift at this position, with one way to take its breaks.
+pub data Placing { index: Size, shift: Shift }
+
+// Moves a kept shift's breaks to where they lose least, and returns where they were. `worth_of` is
+// given the draft without that shift.
+pub fn Draft.move_breaks(
+  edit self,
+  grid: Grid,
+  index: Size,
+  worth_of: fn(Draft) -> Worth,
+) -> Placing {
+  before = @kept[index]
+  @tally(before, -1)
+  after = grid.shift(before.rule, before.span.start, worth_of(self))
+  @tally(after, 1)
+  @kept[index] = after
+  Placing { index, shift: before }
+}
+
+pub fn Draft.place(edit self, placing: Placing) {
+  @tally(replace(edit @kept[placing.index], placing.shift), -1)
+  @tally(placing.shift, 1)
 }
 
 pub fn Draft.add(edit self, take shift: Shift) {
@@ -173,18 +233,22 @@ pub fn Draft.excess(self, problem: Problem) -> Excess {
 
 // Whether the limits leave room for another shift of this rule.
 pub fn Draft.has_room(self, problem: Problem, rule: Size) -> Bool {
-  if @added.size >= problem.demand.limits.people { return false }
+  if not problem.demand.limits.may_add or @people() >= problem.demand.limits.people { return false }
   if problem.people_by_rule[rule] is some(most) and @people_by_rule[rule] >= most { return false }
   true
 }
 
 pub fn Draft.keeps_limits(self, problem: Problem) -> Bool {
-  @added.size <= problem.demand.limits.people and every rule, limit in problem.people_by_rule {
-    if limit is some(most) { @added.count(shift => shift.rule == rule) <= most } else { true }
+  @people() <= problem.demand.limits.people and every rule, limit in problem.people_by_rule {
+    if limit is some(most) {
+      @kept.count(shift => shift.rule == rule) + @added.count(shift => shift.rule == rule) <= most
+    } else {
+      true
+    }
   }
 }
 
-pub fn Draft.cost(self) -> Cost { Cost { slots: @scheduled_slots, people: @added.size } }
+pub fn Draft.cost(self) -> Cost { Cost { slots: @scheduled_slots, people: @people() } }
 
 // The slots that need someone and have nobody working.
 pub spec fn Draft.empty_slots(self, problem: Problem) -> Int {

@@ -1,10 +1,11 @@
 // Finds where a shift and its breaks would do the most good.
 //
 // The day is cut into slots, of the longest time that divides every length and window in the
-// rules. So rules in quarter hours give breaks on quarter hours. Times here are counted in slots.
+// rules, and every kept time. So rules in quarter hours give breaks on quarter hours. Times here
+// are counted in slots.
 import ./clock { period_minutes }
 import ./desk { ShiftRule }
-import ./shifts { Shift, Span }
+import ./shifts { Kept, Shift, Span }
 
 pub type Grid {
   pub readonly slot_minutes: Int,
@@ -17,13 +18,20 @@ pub data Shape { length: Int, starts: List<Int>, windows: List<Window> }
 
 pub data Window { length: Int, earliest: Int, latest: Int }
 
-pub fn Grid.new(rules: [ShiftRule], open_minutes: Int) -> Grid {
+pub fn Grid.new(rules: [ShiftRule], open_minutes: Int, kept: [Kept] = []) -> Grid {
   var slot = period_minutes
   for rule in rules {
     slot = slot.gcd(rule.length.minutes)
     for each in rule.breaks {
       slot = slot.gcd(each.minutes).gcd(each.earliest_start.minutes).gcd(each.latest_start.minutes)
     }
+  }
+
+  // The rules already account for how long these shifts and their breaks last.
+  for shift in kept {
+    slot = slot.gcd(shift.span.start)
+    given = shift.breaks else continue
+    for span in given { slot = slot.gcd(span.start) }
   }
 
   shapes = rules.map(rule => shape_of(rule, open_minutes, slot))
@@ -111,6 +119,26 @@ pub fn Grid.shift(self, rule: Size, start: Int, worth: Worth) -> Shift {
 pub fn Grid.can_cover(self, slot: Size) -> Bool {
   worth = Worth(@slots, other => Int(other == slot))
   any rule in 0..@shapes.size { @best_offer(rule, worth) is not none }
+}
+
+// Whether this shift's breaks could be moved so that it's working in this slot.
+pub fn Grid.could_work(self, shift: Shift, slot: Size) -> Bool {
+  if not shift.span.covers(slot) { return false }
+  worth = Worth(@slots, other => Int(other == slot))
+  @shapes[shift.rule].place_breaks(shift.span.start, worth, _ => {}) > 0
+}
+
+// Breaks that weren't given begin as early as they can be.
+pub fn Grid.in_slots(self, kept: Kept) -> Shift {
+  earliest = @shift(kept.rule, kept.span.start / @slot_minutes, Worth(@slots, _ => 0))
+  given = kept.breaks else return earliest
+  Shift {
+    ..earliest,
+    breaks: given.map(span => Span {
+      start: span.start / @slot_minutes,
+      end: span.end / @slot_minutes,
+    }),
+  }
 }
 
 pub fn Grid.in_minutes(self, shift: Shift) -> Shift {

@@ -8,6 +8,14 @@ test "slots are as long as the rules allow" {
   expect Grid([rule(120, [each((30, 20, 60), (30, 30, 50))])], 120).slot_minutes == 10
 }
 
+test "slots also divide the kept times" {
+  (start, rest, slot) = each((30, 75, 15), (10, 40, 5), (0, 33, 3), (7, 37, 1))
+  given = shift(start, start + 120, [(rest, rest + 15)])
+  kept = Kept { rule: 0, span: given.span, breaks: given.breaks }
+  grid = Grid([rule(120, [(15, 30, 60)])], 150, [kept])
+  expect grid.slot_minutes == slot and grid.in_minutes(grid.in_slots(kept)) == given
+}
+
 test "a shift starts on a half hour or ends at closing time" {
   grid = Grid([rule(75, []), rule(150, []), rule(180, [])], 150)
   expect grid.shapes.map(shape => shape.starts.map(start => start * 15))

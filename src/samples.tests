@@ -3,7 +3,7 @@ import ./backlog { Backlog }
 import ./desk { BreakRule, Desk, Hours, ShiftRule }
 import ./draft { Limits }
 import ./plan { Plan, plan_day }
-import ./shifts { Shift, Span }
+import ./shifts { Kept, Shift, Span }
 import ./volumes { Day, Period }
 
 // Each break is its length, its earliest start and its latest start.
@@ -121,4 +121,32 @@ pub fn Scene.is_need(self, minute: Int, need: Int) -> Bool {
 pub fn Scene.plan(self, limits: Limits) -> Plan {
   day = day_with(@volumes.map(each => (each.0, each.1)))
   plan_day(@desk(), day, Backlog(@waiting, @ticket_seconds), limits)
+}
+
+// Someone with fixed hours, for tests to generate. Any breaks that are given are `delay` steps
+// late.
+pub data Person { kind: Few, start: u8, delay: Few? }
+
+pub type Staff = List<Person> where it.size <= 6
+
+// Permitted shifts, which start on a step of this many minutes. Those that are too long are left
+// out.
+pub fn kept_shifts(staff: Staff, rules: [ShiftRule], open_minutes: Int, step: Int) -> List<Kept> {
+  staff.filter_map(person => {
+    index = person.kind % rules.size
+    length = rules[index].length.minutes
+    if length > open_minutes { return none }
+    start = Int(person.start) % ((open_minutes - length) / step + 1) * step
+    var kept = Kept { rule: index, span: Span { start, end: start + length }, breaks: none }
+    delay = person.delay else return some(kept)
+    var breaks = List<Span>(), free_from = start
+    for each in rules[index].breaks {
+      time = max(free_from, start + each.earliest_start.minutes + delay * step)
+      free_from = time + each.minutes
+      breaks.push(Span { start: time, end: free_from })
+    }
+
+    if kept.shift(breaks).follows(rules, open_minutes) { kept.breaks = breaks }
+    some(kept)
+  })
 }

@@ -14,7 +14,13 @@ pub fn choose_shifts(rules: [ShiftRule], demand: Demand) -> List<Shift> {
   claim every shift in result { is_permitted(shift, rules, demand.open_minutes()) }
 
   problem = Problem(rules, demand)
-  var chosen = best_draft(problem).added.map(shift => problem.grid.in_minutes(shift))
+  best = best_draft(problem)
+  kept = List.filled_by(demand.kept.size, index => {
+    demand.kept[index].shift(problem.grid.in_minutes(best.kept[index]).breaks)
+  })
+
+  // The sort is stable, so a saved plan that's kept again comes out in the same order.
+  var chosen = kept + best.added.map(shift => problem.grid.in_minutes(shift))
   chosen.sort_by(shift => (shift.span.start, shift.span.end, shift.breaks.map(span => span.start)))
   if not chosen.all(shift => shift.follows(rules, demand.open_minutes())) {
     panic("the search proposed a shift that isn't permitted")
@@ -316,20 +322,34 @@ fn fill(edit draft: Draft, problem: Problem, weights: Weights, round: Round, edi
 
 // Moves one shift's breaks at a time to where fewer others are on a break, until no move helps.
 fn stagger(edit draft: Draft, problem: Problem) {
-  outweighs_crowding = draft.added.size * problem.grid.slots
+  outweighs_crowding = draft.people() * problem.grid.slots
   loop {
     before_pass = draft.score(problem)
     for index in reverse 0..draft.added.size {
       before = draft.score(problem)
       shift = draft.remove(index)
-      worth = Worth(problem.grid.slots, slot => {
-        draft.gain(problem, slot) * outweighs_crowding + draft.on_break[slot]
-      })
-
+      worth = stagger_worth(draft, problem, outweighs_crowding)
       draft.add(problem.grid.shift(shift.rule, shift.span.start, worth))
       if draft.score(problem) >= before { draft.undo(draft.added.size - 1, [shift]) }
     }
 
+    for index in problem.movable {
+      before = draft.score(problem)
+      previous = draft.move_breaks(
+        problem.grid,
+        index,
+        rest => stagger_worth(rest, problem, outweighs_crowding),
+      )
+      if draft.score(problem) >= before { draft.place(previous) }
+    }
+
     if draft.score(problem) == before_pass { return }
   }
+}
+
+fn stagger_worth(draft: Draft, problem: Problem, outweighs_crowding: Int) -> Worth {
+  Worth(
+    problem.grid.slots,
+    slot => draft.gain(problem, slot) * outweighs_crowding + draft.on_break[slot],
+  )
 }

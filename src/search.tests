@@ -1,7 +1,8 @@
 import ./backlog { Backlog, Flow }
 import ./draft { Limits }
 import ./grid { Grid }
-import ./samples { Kind, Kinds, rule, shift }
+import ./samples { Kind, Kinds, Staff, kept_shifts, rule, shift }
+import ./shifts { Kept, Span }
 
 type Need = Int where 0 <= it <= 9
 type Needs = List<Need> where 1 <= it.size <= 8
@@ -313,4 +314,62 @@ test "a shortage is spread as thinly as it can be when each kind of shift has a 
   for index, most in [4, 1] { rules[index].max_people = most }
   need: List<Need> = [2, 3, 5, 3, 3, 5, 7, 5]
   expect shortage(choose_shifts(rules, demand(need)), need) == (0, 79)
+}
+
+fn hours(start: Int, end: Int) -> Kept { Kept { rule: 0, span: Span { start, end }, breaks: none } }
+
+fn exactly(given: Shift) -> Kept {
+  Kept { rule: given.rule, span: given.span, breaks: given.breaks }
+}
+
+test "a kept shift stays though nothing needs it, and its breaks stay though that adds a shift" {
+  fixed = shift(0, 120, [(60, 75)])
+  rules = [rule(120, [(15, 30, 75)])]
+  expect choose_shifts(rules, Demand { ..demand([0, 0, 0, 0]), kept: [exactly(fixed)] }) == [fixed]
+  expect choose_shifts(rules, Demand { ..demand([0, 0, 1, 0]), kept: [exactly(fixed)] })
+    == [shift(0, 120, [(30, 45)]), fixed]
+  expect choose_shifts(rules, Demand { ..demand([0, 0, 1, 0]), kept: [hours(0, 120)] }).size == 1
+}
+
+test "every kept shift is in the plan, and counts toward the limits" (
+  day: Workload,
+  staff: Staff,
+  room: Need?,
+  room_in_first: Need?,
+  may_add: Bool,
+) {
+  set_time_limit(120s)
+  var rules = day.rules(), asked = day.demand()
+  asked.kept = kept_shifts(staff, rules, 150, 5)
+  asked.limits.may_add = may_add
+  if room is some(more) { asked.limits.people = asked.kept.size + more }
+  if room_in_first is some(more) {
+    rules[0].max_people = asked.kept.count(one => one.rule == 0) + more
+  }
+
+  // Those with given breaks are matched first, since they have less choice.
+  var added = choose_shifts(rules, asked)
+  for kept in asked.kept.sorted_by(one => one.breaks is none) {
+    index = added.find_where(one => {
+      one.rule == kept.rule
+        and one.span == kept.span
+        and (kept.breaks is none or kept.breaks == one.breaks)
+    }) else panic("a kept shift is missing")
+
+    _ = added.remove(index)
+  }
+
+  expect may_add or added.is_empty()
+  if room is some(more) { expect added.size <= more }
+  if room_in_first is some(more) { expect added.count(one => one.rule == 0) <= more }
+  expect added.all(one => one.span.start % 30 == 0 or one.span.end == 150)
+}
+
+test "a kept shift covers minutes that no added shift could" {
+  // Every added shift is on its break from 10 to 20 minutes into a half hour.
+  rules = [rule(30, [(15, 5, 10)])]
+  fixed = Problem(rules, Demand { ..demand([2, 2]), kept: [exactly(shift(15, 45, [(25, 40)]))] })
+  expect fixed.need == [2, 2, 0, 1, 2, 2, 2, 2, 1, 0, 2, 2]
+  movable = Problem(rules, Demand { ..demand([2, 2]), kept: [hours(15, 45)] })
+  expect movable.need == [2, 2, 0, 2, 2, 2, 2, 2, 2, 0, 2, 2]
 }

@@ -16,6 +16,15 @@ pub data Shift { rule: Size, span: Span, breaks: List<Span> }
 // A shift that has to be in the plan. If `breaks` is none, the search places them.
 pub data Kept { rule: Size, span: Span, breaks: List<Span>? }
 
+// It only takes the breaks that were placed for it if it was given none.
+pub fn Kept.shift(self, placed: [Span]) -> Shift {
+  Shift {
+    rule: @rule,
+    span: @span,
+    breaks: if @breaks is some(given) { given } else { copy placed },
+  }
+}
+
 // When the next break or the end of the shift comes. It's none unless the person is working now.
 pub fn Shift.works_until(self, time: Int) -> Int? {
   if not @span.covers(time) { return none }
