@@ -1,4 +1,4 @@
-// The command: it reads the two files, plans each day and prints the report.
+// The command: it reads the files, plans each day and prints the report.
 import cli
 import io
 import system
@@ -7,6 +7,7 @@ import ./desk { Desk, People }
 import ./draft { Limits, default_people }
 import ./plan { plan_day }
 import ./report
+import ./roster { Roster }
 import ./volumes { Day }
 
 // Plans help desk shifts and breaks from call and ticket volumes.
@@ -16,8 +17,10 @@ data Options {
   backlog: Tickets = 0,  // tickets that are waiting at the start
   max_people: People = default_people,  // plan at most this many shifts a day
   max_backlog: Tickets?,  // add hours until each day carries forward at most this many tickets
+  keep: cli.File?,  // a CSV file of shifts that must be in the plan, by their start and length
+  keep_only: Bool,  // add no shifts to the kept ones
   csv: Bool,  // print the shifts as CSV, in place of the report
-}
+} where keep is not none or not keep_only, "--keep-only needs --keep"
 
 type Tickets = Int where 0 <= it <= 1_000_000_000
 
@@ -34,7 +37,7 @@ fn read(file: cli.File) -> Text {
 fn run(options: Options) -> Bool {
   // All that was read is planned, just as it was read.
   claim if succeeds { print_plans.calls.size == 1 }
-  claim before print_plans(used_desk, used_days, used_options) {
+  claim before print_plans(used_desk, used_days, _, used_options) {
     (last desk.parse returned read_desk and identical(used_desk, read_desk))
       and (last volumes.parse returned read_days and identical(used_days, read_days[..]))
       and identical(used_options, options)
@@ -47,14 +50,20 @@ fn run(options: Options) -> Bool {
   }
 
   settings = desk.parse(desk_text) catch e { fail Failure.bad_input("{options.desk.text()}: {e}") }
-  print_plans(settings, days, options)
+  file = options.keep else return print_plans(settings, days, none, options)
+  kept_text = read(file)
+  staff = roster.parse(kept_text, settings.shifts, days, options.max_people) catch e {
+    fail Failure.bad_input("{file.text()}: {e.message}")
+  }
+
+  print_plans(settings, days, staff, options)
 }
 
 // Plans and prints one day at a time, and returns whether every plan meets its targets.
-fn print_plans(settings: Desk, days: [Day], options: Options) -> Bool {
+fn print_plans(settings: Desk, days: [Day], staff: Roster?, options: Options) -> Bool {
   // Every day is planned once and in order, by the manager's settings and limits.
   claim if succeeds { plan_day.calls.size == days.size }
-  claim before plan_day(used, day, _, limits) {
+  claim before plan_day(used, day, _, limits, _) {
     identical(used, settings)
       and plan_day.calls.size < days.size
       and identical(day, days[plan_day.calls.size])
@@ -63,13 +72,13 @@ fn print_plans(settings: Desk, days: [Day], options: Options) -> Bool {
   }
 
   // A day opens with just what the last one closed with, including its unfinished work.
-  claim before plan_day(_, _, opening, _) {
+  claim before plan_day(_, _, opening, _, _) {
     (plan_day never called and opening.tickets == options.backlog and opening.started_seconds == 0)
       or (last plan_day returned previous and opening == previous.ledger.closing)
   }
 
   claim if succeeds {
-    result == every plan_day(_, _, _, _) returned planned { planned.is_on_target() }
+    result == every plan_day(_, _, _, _, _) returned planned { planned.is_on_target() }
   }
 
   // Each plan goes to the report as it is.
@@ -86,12 +95,17 @@ fn print_plans(settings: Desk, days: [Day], options: Options) -> Bool {
     identical(used, settings) and last plan_day returned planned and identical(shown, planned)
   }
 
-  limits = Limits { people: options.max_people, backlog: options.max_backlog }
+  limits = Limits {
+    people: options.max_people,
+    backlog: options.max_backlog,
+    may_add: not options.keep_only,
+  }
+
   var meets_targets = true, waiting = Backlog(options.backlog, settings.ticket_handle_seconds)
   io.with_stdout(print => {
     if options.csv { print(report.csv_header) }
     for index, day in days {
-      planned = plan_day(settings, day, waiting, limits)
+      planned = plan_day(settings, day, waiting, limits, staff.map(rows => rows.kept_on(day)))
       waiting = planned.ledger.closing
       if not planned.meets_targets() { meets_targets = false }
       if index > 0 and not options.csv { print("\n") }
@@ -109,7 +123,7 @@ fn report_error(exit_code: u8, message: Str) -> u8 {
 }
 
 fn main() -> u8 {
-  claim every print_plans(_, _, _) returned on_target {
+  claim every print_plans(_, _, _, _) returned on_target {
     result == if on_target { 0 } else { 1 }
   }
 

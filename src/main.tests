@@ -249,6 +249,122 @@ test "--csv has one header, quotes only where it must, and keeps the exit code" 
   })
 }
 
+// `shifts` go in the desk's file.
+fn run_keeping(volumes_csv: Str, shifts: Str, kept_csv: Str, options: Str = "") -> CommandResult {
+  write_file("volumes", volumes_csv)
+  write_file("settings", "{desk_json.cut('[').0}[{shifts}]}")
+  write_file("kept", kept_csv)
+  run_command("volumes settings --keep kept {options}")
+}
+
+// A day from 09:00, with the calls and tickets of each half hour.
+fn day_of(periods: [(F64, Int)]) -> Text {
+  var rows = "time,calls,tickets\n"
+  for i, (calls, tickets) in periods {
+    rows.add("{clock.time_text(540 + i * 30)},{calls},{tickets}\n")
+  }
+
+  rows
+}
+
+// A permitted shift with a break of half an hour.
+fn two_hours(earliest: Str = "0:30", latest: Str = "1:00") -> Text {
+  `{"length": "2:00", "breaks": [{"minutes": 30, `
+    + "\"earliest_start\": \"{earliest}\", \"latest_start\": \"{latest}\"}]}"
+}
+
+const one_hour = `{"length": "1:00"}`
+const keep_and_add_report: [u8] = embed "../test/keep_and_add_report.txt"
+const keep_only_report: [u8] = embed "../test/keep_only_report.txt"
+const keep_blank_breaks_report: [u8] = embed "../test/keep_blank_breaks_report.txt"
+const keep_saved_report: [u8] = embed "../test/keep_saved_report.txt"
+
+test "shifts are added around the kept ones, which stay even if nothing needs them" with scenarios {
+  with_tool(() => {
+    day = day_of([12.0, 11.0, 1.0, 1.0, 0.0, 0.0].map(calls => (calls, 0)))
+    kept = "start,length,people\n09:00,1:00,\n11:00,1:00,2\n"
+    expect run_keeping(day, one_hour + `, {"length": "2:00"}`, kept)
+      == report_with(0, keep_and_add_report)
+  })
+}
+
+test "--keep-only adds nothing for the phones or the backlog" with scenarios {
+  with_tool(() => {
+    day = day_of([(4.0, 2), (3.0, 0), (1.0, 0), (0.0, 1), (1.0, 0)])
+    kept = "name;start;length;breaks\nlate;09:15;2:00;09:55-10:25\nearly;09:00;1:00;\n"
+    expect run_keeping(
+      day,
+      "{two_hours()}, {one_hour}",
+      kept,
+      "--keep-only --backlog 2 --max-backlog 0",
+    ) == report_with(1, keep_only_report)
+  })
+}
+
+test "blank breaks are placed for each person separately" with scenarios {
+  with_tool(() => {
+    day = day_of([5.0, 1.0, 0.5, 4.0].map(calls => (calls, 0)))
+    expect run_keeping(day, two_hours(), "start,length,people\n09:00,2:00,2\n")
+      == report_with(0, keep_blank_breaks_report)
+  })
+}
+
+test "a header alone keeps nothing, and the report says so" with scenarios {
+  with_tool(() => {
+    write_file("kept", "start,length\n")
+    expect run_command("day desk --keep kept --csv") == run_command("day desk --csv")
+    report = run_command("day desk --keep kept").stdout
+    expect report.contains(" in all\nKept: 0, added: 4\nService:")
+    expect report.contains("People  Kept\n09:00-10:30    1:30       4     0\n")
+  })
+}
+
+test "two nights are saved, and then reported on" with scenarios {
+  friday = `"Fri, late"`
+  nights = "day,time,calls,tickets\n{friday},23:00,1,2\n{friday},23:30,0,3\n{friday},00:00,1,0\n"
+    + "{friday},00:30,1,0\n{friday},01:00,1,0\n{friday},01:30,1,0\nSat,23:00,4,0\nSat,23:30,1,0\n"
+    + "Sat,00:00,2,0\nSat,00:30,4,0\nSat,01:00,0,0\nSat,01:30,0,0\n"
+  shifts = "{one_hour}, {two_hours("0:30", "0:30")}, {two_hours("1:00", "1:00")}"
+  kept = "day,start,length,kind\n,23:00,2:00,\nSat,23:00,2:00,3\nSat,01:00,1:00,\n"
+  saved = "{csv_header}{friday},23:00,2:00,2,23:30-00:00,\n{friday},01:00,1:00,1,,\n"
+    + "Sat,23:00,2:00,2,23:30-00:00,\nSat,23:00,2:00,3,00:00-00:30,\nSat,01:00,1:00,1,,01:00-02:00\n"
+  with_tool(() => {
+    expect run_keeping(nights, shifts, kept, "--csv") == CommandResult { stdout: saved }
+    expect run_keeping(nights, shifts, saved, "--keep-only") == report_with(0, keep_saved_report)
+  })
+}
+
+test "shifts that can't be kept are refused before any day is printed" with scenarios {
+  with_tool(() => {
+    day = day_of([5.0, 1.0, 1.0, 4.0].map(calls => (calls, 0)))
+    late_break = "start,length,breaks\n09:00,2:00,10:00-10:30\n09:00,2:00,10:01-10:31\n"
+    expect run_keeping(day, two_hours(), late_break) == refused(
+      "kept: line 3: the breaks don't fit kind 1, which has 30 minutes starting from 09:30 to 10:00"
+    )
+
+    friday = "Fri,09:00,5,0\nFri,09:30,1,0\nFri,10:00,1,0\nFri,10:30,4,0\n"
+    early_close = "day,time,calls,tickets\n{friday}Sat,09:00,1,0\nSat,09:30,1,0\nSat,10:00,1,0\n"
+    expect run_keeping(early_close, two_hours(), "start,length\n09:00,2:00\n")
+      == refused("kept: line 2: 09:00-11:00 runs outside the opening hours on Sat, 09:00-10:30")
+
+    week = "day,time,calls,tickets\n{friday.replace("Fri", "Mon")}{friday.replace("Fri", "Tue")}"
+    limited = two_hours().replace("]}", `], "max_people": 2}`)
+    expect run_keeping(week, limited, "day,start,length,people\n,09:00,2:00,2\nTue,09:00,2:00,1\n")
+      == refused("kept: kept shifts of kind 1 come to 3 on Tue, but its max_people is 2")
+    expect run_keeping(day, two_hours(), "start,length\n09:00,2:00\n", "--csv --max-people 0")
+      == refused("kept: kept shifts come to 1, but --max-people is 0")
+  })
+}
+
+test "--keep-only needs --keep, which needs its file" with scenarios {
+  with_tool(() => {
+    run = run_command("day desk --keep-only")
+    expect run.exit_code == 2 and run.stdout.is_empty()
+    expect run.stderr.contains("--keep-only needs --keep")
+    expect run_command("day desk --keep nowhere") == refused("nowhere: no such file or folder")
+  })
+}
+
 // Changes one byte of an input, or cuts the input short there.
 fn damaged(text: Str, position: u16, new_byte: u8?) -> List<u8> {
   var bytes = copy text.bytes
@@ -261,7 +377,9 @@ test "damaged input is planned or refused" (position: u16, new_byte: u8?) with s
   with_tool(() => {
     write_file("bad_day", damaged(day_csv, position, new_byte))
     write_file("bad_desk", damaged(desk_json, position, new_byte))
-    for arguments in ["bad_day desk", "day bad_desk"] {
+    kept = "day,start,length,people,kind,breaks\n,09:00,1:30,2,1,09:35-09:50\n,09:00,1:30,,,\n"
+    write_file("bad_kept", damaged(kept, position, new_byte))
+    for arguments in ["bad_day desk", "day bad_desk", "day desk --keep bad_kept"] {
       run = run_command(arguments)
       expect run.exit_code <= 2 and run.stdout.is_empty() == (run.exit_code == 2)
     }

@@ -8,7 +8,7 @@ import ./desk { Desk }
 import ./draft { Demand, Limits }
 import ./search
 import ./service { Service }
-import ./shifts { is_permitted }
+import ./shifts { Kept, is_permitted }
 import ./ticket_work { work_done }
 import ./volumes { Day }
 
@@ -21,6 +21,7 @@ pub data Plan {
   opening: Backlog,
   ledger: Ledger,
   limits: Limits,
+  kept: List<Kept>?,  // It's none without `--keep`, and may be empty with it.
 }
 
 // No minute is understaffed, and the backlog is within any limit.
@@ -37,7 +38,13 @@ pub fn Plan.tickets_over_limit(self) -> Int {
 
 pub fn Plan.late_calls(self) -> F64 { @service.late_calls(@minutes.map(each => each.phones)) }
 
-pub fn plan_day(desk: Desk, day: Day, opening: Backlog, limits: Limits) -> Plan {
+pub fn plan_day(
+  desk: Desk,
+  day: Day,
+  opening: Backlog,
+  limits: Limits,
+  kept: List<Kept>? = none,
+) -> Plan {
   proved require opening.handle_seconds == desk.ticket_handle_seconds
   claim identical(result.day, day) and result.opening == opening and result.limits == limits
   claim result.minutes.size == day.periods.size * period_minutes
@@ -78,7 +85,14 @@ pub fn plan_day(desk: Desk, day: Day, opening: Backlog, limits: Limits) -> Plan 
 
   need = day.periods.map(period => desk.people_needed(period))
   arrivals = day.arrivals()
-  shifts = search.choose_shifts(desk.shifts, Demand { need, arrivals, opening, limits })
+  shifts = search.choose_shifts(desk.shifts, Demand {
+    need,
+    arrivals,
+    opening,
+    limits,
+    kept: kept else [],
+  })
+
   before_tickets = coverage.count(shifts.map(shift => Duty { shift, ticket_work: [] }), need)
   spare = before_tickets.map(each => each.spare())
   duties = ticket_work.assign(shifts, ticket_work.people_by_minute(spare, arrivals, opening))
@@ -96,6 +110,7 @@ pub fn plan_day(desk: Desk, day: Day, opening: Backlog, limits: Limits) -> Plan 
     service: Service(desk, day, duties.size),
     opening,
     limits,
+    kept,
     ledger: opening.ledger(ticket_work.flows(minutes, arrivals)),
     minutes,
   }

@@ -59,12 +59,17 @@ fn summary(desk: Desk, plan: Plan) -> Text {
   short = plan.shortfalls.sum(shortfall => shortfall.span.length())
   """
     == {name}, {times(plan, Span { start: 0, end: plan.minutes.size })} ==
-    Shifts: {plan.duties.size}, for {scheduled} hours in all
+    Shifts: {plan.duties.size}, for {scheduled} hours in all{kept_summary(plan)}
     Service: {service_summary(desk, plan)}
     Understaffed: {if short == 0 { "never" } else { short.with_noun("minute", "minutes") }}
     Tickets: {ticket_summary(plan)}
 
     """
+}
+
+fn kept_summary(plan: Plan) -> Text {
+  kept = plan.kept else return ""
+  "\nKept: {kept.size}, added: {plan.duties.size - kept.size}"
 }
 
 fn service_summary(desk: Desk, plan: Plan) -> Text {
@@ -97,11 +102,14 @@ fn patterns(desk: Desk, plan: Plan) -> Text {
 
   if plan.duties.is_empty() { return "" }
   var rows: List<List<Text>> = [["Hours", "Length", "People"]]
+  if plan.kept is not none { rows[0].push("Kept") }
   for span, duties in plan.duties.group_by(duty => duty.shift.span) {
-    rows.push([times(plan, span), length_text(span.length()), "{duties.size}"])
+    var row: List<Text> = [times(plan, span), length_text(span.length()), "{duties.size}"]
+    if plan.kept is some(kept) { row.push("{kept.count(shift => shift.span == span)}") }
+    rows.push(row)
   }
 
-  "Shift patterns\n" + format_table(rows, [:left, :right, :right])
+  "Shift patterns\n" + format_table(rows, [:left, :right, :right, :right])
 }
 
 fn timetable(plan: Plan) -> Text {

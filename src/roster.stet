@@ -96,7 +96,7 @@ fn Row.shift(self, rules: [ShiftRule]) -> Kept {
   for index, rule in rules {
     if rule.length != @length or (@kind is some(kind) and kind != index + 1) { continue }
     if breaks is some(given)
-        and not Shift { rule: index, span, breaks: given }.follows(rules, span.end) {
+        and not Shift { rule: index, span, breaks: copy given }.follows(rules, span.end) {
       misfits.push("kind {index + 1}, which has {breaks_wanted(rule, start)}")
     } else {
       return Kept { rule: index, span, breaks }

@@ -159,6 +159,14 @@ fn best_try(problem: Problem, edit rng: Rng) -> Draft {
 // that's left short gains weight in each round, until covering it beats covering something else.
 fn explore(problem: Problem, edit rng: Rng) -> Draft {
   var draft = Draft(problem), weights = Weights(problem)
+  for index in problem.movable {
+    _ = draft.move_breaks(
+      problem.grid,
+      index,
+      rest => weighted_worth(rest, problem, weights, edit rng),
+    )
+  }
+
   fill(edit draft, problem, weights, Round { measure: :per_hour, budget: none }, edit rng)
   var best = Best { draft, score: draft.score(problem) }
   for _ in 0..rounds(draft) {
@@ -294,19 +302,7 @@ fn least_missed(
 fn fill(edit draft: Draft, problem: Problem, weights: Weights, round: Round, edit rng: Rng) {
   grid = problem.grid
   loop {
-    excess = draft.excess(problem)
-    worth = Worth(grid.slots, slot => {
-      helps_tickets = excess.seconds > 0 and slot >= excess.first_slot
-      var value = if helps_tickets { weights.tickets } else { 0 }
-      if draft.short(problem, slot) > 0 {
-        bonus = if draft.is_empty_at(problem, slot) { weights.empty } else { 0 }
-        value = (draft.gain(problem, slot) + bonus) * weights.slots[slot]
-      }
-
-      // The random part breaks ties, so that a round doesn't just put back what it took out.
-      if value > 0 { value * (64 + rng.below(16)) } else { 0 }
-    })
-
+    worth = weighted_worth(draft, problem, weights, edit rng)
     var offers = List<Offer>()
     for rule, shape in grid.shapes {
       if not draft.has_room(problem, rule) { continue }
@@ -318,6 +314,22 @@ fn fill(edit draft: Draft, problem: Problem, weights: Weights, round: Round, edi
       else break
     draft.add(grid.shift(best.rule, best.start, worth))
   }
+}
+
+// What one more person would be worth in each slot.
+fn weighted_worth(draft: Draft, problem: Problem, weights: Weights, edit rng: Rng) -> Worth {
+  excess = draft.excess(problem)
+  Worth(problem.grid.slots, slot => {
+    helps_tickets = excess.seconds > 0 and slot >= excess.first_slot
+    var value = if helps_tickets { weights.tickets } else { 0 }
+    if draft.short(problem, slot) > 0 {
+      bonus = if draft.is_empty_at(problem, slot) { weights.empty } else { 0 }
+      value = (draft.gain(problem, slot) + bonus) * weights.slots[slot]
+    }
+
+    // The random part breaks ties, so that a round doesn't just put back what it took out.
+    if value > 0 { value * (64 + rng.below(16)) } else { 0 }
+  })
 }
 
 // Moves one shift's breaks at a time to where fewer others are on a break, until no move helps.
