@@ -30,9 +30,19 @@ test "a limit on the backlog doesn't leave the phones short, on a day with nobod
 const example_desk: [u8] = embed "../examples/desk.json"
 const example_day: [u8] = embed "../examples/monday.csv"
 
-fn plan_example(limits: Limits) -> Plan {
+fn plan_example(limits: Limits, kept: List<Kept>? = none) -> Plan {
   day = volumes.parse(example_day.utf8_lossy())[0]
-  plan_day(desk.parse(example_desk.utf8_lossy()), day, Backlog(0, 720), limits)
+  plan_day(desk.parse(example_desk.utf8_lossy()), day, Backlog(0, 720), limits, kept)
+}
+
+test "the example's shifts are enough when they're kept with blank breaks, in any order" {
+  shifts = plan_example(Limits {}).duties.map(duty => {
+    Kept { rule: duty.shift.rule, span: duty.shift.span, breaks: none }
+  })
+
+  first = each(0..14)
+  plan = plan_example(Limits { may_add: each(false, true) }, shifts[first..] + shifts[..first])
+  expect plan.duties.size == 14 and plan.shortfalls == []
 }
 
 test "eight people keep someone on the phones throughout the example" {

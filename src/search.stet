@@ -2,7 +2,7 @@
 // It works in the grid's slots, and returns minutes.
 import random { Rng }
 import ./desk { ShiftRule }
-import ./draft { Cost, Demand, Draft, Problem, Score }
+import ./draft { Cost, Demand, Draft, Placing, Problem, Score }
 import ./grid { Offer, Worth }
 import ./shifts { Shift, is_permitted }
 
@@ -14,7 +14,10 @@ pub fn choose_shifts(rules: [ShiftRule], demand: Demand) -> List<Shift> {
   claim every shift in result { is_permitted(shift, rules, demand.open_minutes()) }
 
   problem = Problem(rules, demand)
-  best = best_draft(problem)
+
+  // With nothing to add, limits on people would only have the day searched again.
+  best =
+    best_draft(if demand.limits.may_add { problem } else { problem.without_limits_on_people() })
   kept = List.filled_by(demand.kept.size, index => {
     demand.kept[index].shift(problem.grid.in_minutes(best.kept[index]).breaks)
   })
@@ -159,17 +162,10 @@ fn best_try(problem: Problem, edit rng: Rng) -> Draft {
 // that's left short gains weight in each round, until covering it beats covering something else.
 fn explore(problem: Problem, edit rng: Rng) -> Draft {
   var draft = Draft(problem), weights = Weights(problem)
-  for index in problem.movable {
-    _ = draft.move_breaks(
-      problem.grid,
-      index,
-      rest => weighted_worth(rest, problem, weights, edit rng),
-    )
-  }
-
+  for index in problem.movable { _ = refit(edit draft, problem, index, weights, edit rng) }
   fill(edit draft, problem, weights, Round { measure: :per_hour, budget: none }, edit rng)
   var best = Best { draft, score: draft.score(problem) }
-  for _ in 0..rounds(draft) {
+  for _ in 0..rounds(draft, problem) {
     measure = choose_measure(problem, best.score, edit rng)
     var removed = List<Size>()
     for _ in 0..min(1 + rng.below(most_swapped), draft.added.size) {
@@ -179,10 +175,12 @@ fn explore(problem: Problem, edit rng: Rng) -> Draft {
     }
 
     staying = draft.added.size
+    moved = shuffle_breaks(edit draft, problem, weights, edit rng)
     budget = if best.score.meets_demand() { some(best.score.cost) } else { none }
     fill(edit draft, problem, weights, Round { measure, budget }, edit rng)
     score = draft.score(problem)
-    best.follow(draft, score, Swap { removed, added: copy draft.added[staying..] })
+    placed = moved.map(each => Placing { ..each, shift: draft.kept[each.index] })
+    best.follow(draft, score, Swap { removed, placed, added: copy draft.added[staying..] })
     weights.raise(draft, problem, score)
   }
 
@@ -193,10 +191,10 @@ fn explore(problem: Problem, edit rng: Rng) -> Draft {
 // up by repeating the swaps that it has missed. Once a copy would be quicker, it stops noting them.
 data Best { draft: Draft, score: Score, missed: List<Swap>? = some([]) }
 
-data Swap { removed: List<Size>, added: List<Shift> }
+data Swap { removed: List<Size>, placed: List<Placing>, added: List<Shift> }
 
 fn Best.follow(edit self, latest: Draft, score: Score, take swap: Swap) {
-  if @missed is some(swaps) and swaps.size > latest.added.size { @missed = none }
+  if @missed is some(swaps) and swaps.size > latest.people() { @missed = none }
   if edit @missed is some(swaps) { swaps.push(swap) }
   if score >= @score { return }
 
@@ -208,6 +206,7 @@ fn Best.follow(edit self, latest: Draft, score: Score, take swap: Swap) {
 
   for each in swaps {
     for index in each.removed { _ = @draft.remove(index) }
+    for placing in each.placed { @draft.place(placing) }
     for shift in each.added { @draft.add(shift) }
   }
 }
@@ -217,7 +216,7 @@ fn Best.follow(edit self, latest: Draft, score: Score, take swap: Swap) {
 fn settle(edit draft: Draft, problem: Problem, edit rng: Rng) {
   is_covered = draft.shortage(problem).is_zero()
   weights = if is_covered { Weights(problem) } else { Weights.for_shortage(problem) }
-  for _ in 0..rounds(draft) / 2 {
+  for _ in 0..rounds(draft, problem) / 2 {
     before = draft.score(problem)
     var removed = List<Shift>()
     for _ in 0..min(1 + rng.below(most_swapped), draft.added.size) {
@@ -225,14 +224,50 @@ fn settle(edit draft: Draft, problem: Problem, edit rng: Rng) {
     }
 
     staying = draft.added.size
+    moved = shuffle_breaks(edit draft, problem, weights, edit rng)
     round = Round { measure: if rng.chance(0.5) { :per_hour } else { :per_person }, budget: none }
     fill(edit draft, problem, weights, round, edit rng)
-    if draft.score(problem) > before { draft.undo(staying, removed) }
+    if draft.score(problem) <= before { continue }
+    draft.undo(staying, removed)
+    for previous in reverse moved { draft.place(previous) }
   }
 }
 
+// Places a few kept shifts' breaks again, and returns where they were. The first sometimes goes
+// anywhere, so that two people can trade breaks though neither would gain by moving alone. That's
+// rarer in a large draft, which takes longer to recover from it.
+fn shuffle_breaks(
+  edit draft: Draft,
+  problem: Problem,
+  weights: Weights,
+  edit rng: Rng,
+) -> List<Placing> {
+  if problem.movable.is_empty() { return [] }
+  List.filled_by(rng.below(most_swapped + 1), turn => {
+    index = problem.movable[rng.below(problem.movable.size)]
+    if turn > 0 or rng.below(problem.movable.size + 1) > 0 {
+      return refit(edit draft, problem, index, weights, edit rng)
+    }
+
+    draft.move_breaks(problem.grid, index, _ => Worth(problem.grid.slots, _ => rng.below(64)))
+  })
+}
+
+fn refit(
+  edit draft: Draft,
+  problem: Problem,
+  index: Size,
+  weights: Weights,
+  edit rng: Rng,
+) -> Placing {
+  draft.move_breaks(problem.grid, index, rest => weighted_worth(rest, problem, weights, edit rng))
+}
+
 // A fixed amount of work, and not a time limit, so that the plan doesn't depend on the machine.
-fn rounds(draft: Draft) -> Int { 1000 * min(draft.added.size, 300) + 10 * draft.added.size }
+fn rounds(draft: Draft, problem: Problem) -> Int {
+  shifts = draft.added.size + problem.movable.size
+  1000 * min(shifts, 300) + 10 * shifts
+}
 
 // How much it matters to cover each slot, and to have spare time for tickets. `empty` is added to
 // the gain of a slot that needs someone and has nobody.

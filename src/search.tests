@@ -373,3 +373,41 @@ test "a kept shift covers minutes that no added shift could" {
   movable = Problem(rules, Demand { ..demand([2, 2]), kept: [hours(15, 45)] })
   expect movable.need == [2, 2, 0, 2, 2, 2, 2, 2, 2, 0, 2, 2]
 }
+
+// Tries every way to place these shifts' breaks, and then to add this many more.
+fn least_shortage_keeping(placed: [Shift], kept: [Kept], more: Int, need: [Need]) -> (Int, Int) {
+  next = kept.first() else return least_shortage(placed, all_shifts(150), more, need)
+  tries = [30, 45, 60, 75].map(offset => {
+    rest = Span { start: offset, end: offset + 15 }.moved(next.span.start)
+    least_shortage_keeping(placed + [next.shift([rest])], kept[1..], more, need)
+  })
+
+  tries.sorted()[0]
+}
+
+test "on every small day, no other breaks for the kept shifts leave less of a shortage" {
+  set_time_limit(120s)
+  more = each(0, 1)
+  kept = copy [hours(0, 120), hours(15, 135), hours(0, 120)][more..]
+  limits = Limits { people: 3, may_add: more > 0 }
+  for code in 0..3.pow(5) {
+    need = List.filled_by(5, period => Need(1 + code / 3.pow(period) % 3))
+    chosen = choose_shifts([rule(120, [(15, 30, 75)]), rule(60, [])], Demand {
+      ..demand(need, limits),
+      kept,
+    })
+
+    expect shortage(chosen, need) == least_shortage_keeping([], kept, more, need)
+  }
+}
+
+test "under a limit on the backlog, a kept shift takes its break when there are no tickets" {
+  asked = Demand {
+    ..demand([0, 0, 0, 1], Limits { backlog: 0, may_add: each(false, true) }),
+    arrivals: [0, 0, 9, 0],  // These take all of the last hour's spare time.
+    kept: [hours(0, 120), hours(0, 120)],
+  }
+
+  expect choose_shifts([rule(120, [(30, 30, 60)])], asked)
+    == List.filled(2, shift(0, 120, [(30, 60)]))
+}
