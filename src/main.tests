@@ -1,6 +1,8 @@
 // These tests run the real main on a simulated machine.
+import csv
 import server/scenarios { CommandResult, run_command, start_command, write_file }
 import ./clock
+import ./samples { Few }
 
 const desk_json = `{"call_handle_seconds": 180, "ticket_handle_seconds": 600, `
   + `"answer_percent": 80, "answer_within_seconds": 20, "shifts": [{"length": "1:30", `
@@ -362,6 +364,62 @@ test "--keep-only needs --keep, which needs its file" with scenarios {
     expect run.exit_code == 2 and run.stdout.is_empty()
     expect run.stderr.contains("--keep-only needs --keep")
     expect run_command("day desk --keep nowhere") == refused("nowhere: no such file or folder")
+  })
+}
+
+data Night { name: Text, periods: [(Few, Few); 5] }
+
+// The nights pass midnight. Their names are any text, with a number to tell them apart.
+fn volumes_of(nights: [Night]) -> Text {
+  var rows = "day,time,calls,tickets\n"
+  for index, night in nights {
+    for i, (calls, tickets) in night.periods {
+      name = "{night.name}#{index}#{night.name}"
+      csv.add_exact_row(
+        edit rows,
+        [name, clock.time_text(1380 + i * 30), "{calls}", "{tickets}"],
+        ',',
+      )
+    }
+  }
+
+  rows
+}
+
+test "a saved plan that's kept alone gives the same CSV and exit code" (
+  nights: [Night; 2],
+  starts: [Few; 2],
+  room: Few?,
+  most_tickets: Few?,
+) with scenarios {
+  set_time_limit(120s)
+
+  // Three kinds have the same hours and windows, so the report's order often has ties.
+  scarce = two_hours().replace("]}", `], "max_people": 1}`)
+  shifts = "{scarce.replace(": 30", ": 15")}, {scarce}, {two_hours()}, {one_hour}"
+  var kept = "start,length,kind\n", options = "--csv --backlog 3"
+  for i, start in starts {
+    kept.add("{clock.time_text(1380 + start / 3 * 10)},2:00,{3 - i}\n")
+  }
+
+  if room is some(more) { options.add(" --max-people {2 + more}") }
+  if most_tickets is some(most) { options.add(" --max-backlog {most}") }
+  with_tool(() => {
+    added_to = run_keeping(volumes_of(nights), shifts, kept, options)
+    for saved in [added_to, run_command("volumes settings {options}")] {
+      expect saved.exit_code <= 1
+      expect run_keeping(volumes_of(nights), shifts, saved.stdout, "{options} --keep-only") == saved
+    }
+  })
+}
+
+test "a day's name is read back, even if it looks like other cells or rows" with scenarios {
+  name = each("a;b;c;d;e;f;g", "a\tb|c", "a;b\nc;d\r\ne;f\n", " \"", "\u{feff}", "=1", "\u{1b}")
+  night = volumes_of([Night { name, periods: [(Few(1), Few(0)); 5] }])
+  with_tool(() => {
+    saved = run_keeping(night, one_hour, "start,length", "--csv")
+    expect saved.exit_code == 0
+    expect run_keeping(night, one_hour, saved.stdout, "--csv --keep-only") == saved
   })
 }
 

@@ -411,3 +411,21 @@ test "under a limit on the backlog, a kept shift takes its break when there are 
   expect choose_shifts([rule(120, [(30, 30, 60)])], asked)
     == List.filled(2, shift(0, 120, [(30, 60)]))
 }
+
+test "limits do no harm between runs that keep the same shifts" (
+  day: Workload,
+  staff: Staff,
+  may_add: Bool,
+) {
+  set_time_limit(120s)
+  var rules = day.rules(), asked = day.demand()
+  asked.kept = kept_shifts(staff, rules, 150, 15)
+  asked.limits.may_add = may_add
+  unlimited = choose_shifts(rules, asked)
+  for_phones = choose_shifts(rules, Demand { ..asked, limits: Limits { may_add } })
+  expect rank(unlimited, asked)[..2] <= rank(for_phones, asked)[..2]
+
+  for index, edit each in rules { each.max_people = unlimited.count(one => one.rule == index) }
+  expect rank(choose_shifts(rules, asked.with_people(unlimited.size)), asked)
+    <= rank(unlimited, asked)
+}

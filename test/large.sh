@@ -12,3 +12,13 @@ awk 'BEGIN {
 # Exit code 0 says that no period is understaffed, and that each day's backlog is in its limit.
 "$PROGRAM" days.csv "$(dirname "$0")/../examples/desk.json" --max-backlog 1000 > report
 [ "$(grep -c '^Understaffed: never$' report)" = 2 ]
+
+# A saved plan of some 5,000 shifts comes back the same, and is still enough with blank breaks.
+head -n 49 days.csv > day.csv
+plan() { "$PROGRAM" day.csv "$(dirname "$0")/../examples/desk.json" --max-backlog 1000 "$@"; }
+plan --csv > saved.csv
+plan --keep saved.csv --keep-only --csv > again.csv
+cmp saved.csv again.csv
+cut -d, -f1-3 saved.csv > hours.csv
+plan --keep hours.csv --keep-only --csv > again.csv
+cut -d, -f1-3 again.csv | cmp hours.csv -
