@@ -43,6 +43,14 @@ fn run(options: Options) -> Bool {
       and identical(used_options, options)
   }
 
+  claim before print_plans(_, _, used_staff, _) {
+    if options.keep is none {
+      used_staff is none
+    } else {
+      last roster.parse returned read_staff and identical(used_staff, some(read_staff))
+    }
+  }
+
   volumes_text = read(options.volumes)
   desk_text = read(options.desk)
   days = volumes.parse(volumes_text) catch e {
@@ -69,6 +77,12 @@ fn print_plans(settings: Desk, days: [Day], staff: Roster?, options: Options) ->
       and identical(day, days[plan_day.calls.size])
       and limits.people == options.max_people
       and limits.backlog == options.max_backlog
+      and limits.may_add == (not options.keep_only)
+  }
+
+  // It's given the shifts that are kept on that day.
+  claim before plan_day(_, day, _, _, kept) {
+    if staff is some(rows) { kept == some(rows.kept_on(day)) } else { kept is none }
   }
 
   // A day opens with just what the last one closed with, including its unfinished work.

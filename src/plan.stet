@@ -53,6 +53,14 @@ pub fn plan_day(
   claim every duty in result.duties { is_permitted(duty.shift, desk.shifts, result.minutes.size) }
   claim every each in result.minutes { each.tickets == 0 or each.phones >= each.need }
 
+  // Every kept shift is there as many times as it was given, with its hours and any given breaks.
+  claim result.kept == kept
+  claim if kept is some(given) {
+    every each in given {
+      each.times_met(result.duties.map(duty => duty.shift)) >= each.times_in(given)
+    }
+  }
+
   // Nobody who's on a break or on tickets is counted as being on the phones.
   claim every minute, headcount in result.minutes { is_counted(headcount, result.duties, minute) }
 

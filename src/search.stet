@@ -3,8 +3,8 @@
 import random { Rng }
 import ./desk { ShiftRule }
 import ./draft { Cost, Demand, Draft, Placing, Problem, Score }
-import ./grid { Offer, Worth }
-import ./shifts { Shift, is_permitted }
+import ./grid { Grid, Offer, Worth }
+import ./shifts { Kept, Shift, is_permitted }
 
 const most_swapped = 3  // How many shifts a round may take out.
 const retries = 3
@@ -12,23 +12,37 @@ const seed = 1  // It's fixed, so the same input always gives the same plan.
 
 pub fn choose_shifts(rules: [ShiftRule], demand: Demand) -> List<Shift> {
   claim every shift in result { is_permitted(shift, rules, demand.open_minutes()) }
+  claim every each in demand.kept { each.times_met(result) >= each.times_in(demand.kept) }
 
   problem = Problem(rules, demand)
 
   // With nothing to add, limits on people would only have the day searched again.
   best =
     best_draft(if demand.limits.may_add { problem } else { problem.without_limits_on_people() })
-  kept = List.filled_by(demand.kept.size, index => {
-    demand.kept[index].shift(problem.grid.in_minutes(best.kept[index]).breaks)
-  })
-
-  // The sort is stable, so a saved plan that's kept again comes out in the same order.
-  var chosen = kept + best.added.map(shift => problem.grid.in_minutes(shift))
-  chosen.sort_by(shift => (shift.span.start, shift.span.end, shift.breaks.map(span => span.start)))
+  chosen = in_order(demand.kept, best, problem.grid)
   if not chosen.all(shift => shift.follows(rules, demand.open_minutes())) {
     panic("the search proposed a shift that isn't permitted")
   }
 
+  chosen
+}
+
+// A draft's shifts, in minutes and in the report's order. What was given of a kept shift comes
+// straight from `kept`, so that no slip in the search can change it.
+fn in_order(kept: [Kept], draft: Draft, grid: Grid) -> List<Shift> {
+  claim every each in kept { each.times_met(result) >= each.times_in(kept) }
+
+  var chosen = List<Shift>()
+  for index, one in kept {
+    invariant every each in kept { each.times_met(chosen) >= each.times_in(kept[..index]) }
+
+    chosen.push(one.shift(grid.in_minutes(draft.kept[index]).breaks))
+  }
+
+  chosen += draft.added.map(shift => grid.in_minutes(shift))
+
+  // The sort is stable, so a saved plan that's kept again comes out in the same order.
+  chosen.sort_by(shift => (shift.span.start, shift.span.end, shift.breaks.map(span => span.start)))
   chosen
 }
 

@@ -16,6 +16,21 @@ pub data Shift { rule: Size, span: Span, breaks: List<Span> }
 // A shift that has to be in the plan. If `breaks` is none, the search places them.
 pub data Kept { rule: Size, span: Span, breaks: List<Span>? }
 
+// Whether a shift of this rule, with these hours and breaks, is what was asked for.
+pub spec fn Kept.is_met_by(self, rule: Int, span: Span, breaks: List<Span>?) -> Bool {
+  rule == @rule and span == @span and (@breaks is none or breaks == @breaks)
+}
+
+// How many of these ask for such a shift. If its breaks are blank, that includes those that give
+// theirs, so that one shift in a plan can't stand for two people.
+pub spec fn Kept.times_in(self, kept: [Kept]) -> Int {
+  kept.count(other => @is_met_by(other.rule, other.span, other.breaks))
+}
+
+pub spec fn Kept.times_met(self, shifts: [Shift]) -> Int {
+  shifts.count(shift => @is_met_by(shift.rule, shift.span, some(shift.breaks)))
+}
+
 // It only takes the breaks that were placed for it if it was given none.
 pub fn Kept.shift(self, placed: [Span]) -> Shift {
   Shift {
