@@ -30,10 +30,32 @@ is the service with one fewer on the phones and nobody stepping in.
 | `--backlog N` | Tickets that are waiting at the start. The default is 0. |
 | `--max-people N` | Plan at most N shifts a day. The default is 100,000. |
 | `--max-backlog N` | Add hours until each day carries forward at most N tickets. |
+| `--keep FILE` | Put the shifts in FILE in the plan, and add others around them. |
+| `--keep-only` | With `--keep`, add no shifts, even under `--max-backlog`. Breaks and ticket work are still placed. |
+| `--csv` | Print the shifts as CSV in place of the report, with the same exit code. |
 
 The exit code is 0 if the plan meets its targets, 1 if a period is understaffed or the backlog is over
 its limit, 2 for bad input, and 3 if the report couldn't be written. A closed pipe, as with `| head`,
 ends it by SIGPIPE.
+
+## Starting from the shifts that you have
+
+Save a plan, and then try it against another forecast. Here 11:00 has 40 calls and not 29.
+
+    tmp/shift-shapes examples/monday.csv examples/desk.json --csv > tmp/plan.csv
+    sed s/11:00,29/11:00,40/ examples/monday.csv > tmp/busier.csv
+    tmp/shift-shapes tmp/busier.csv examples/desk.json --keep tmp/plan.csv --keep-only
+
+The report shows how those shifts do, and "Shift patterns" gains a `Kept` column.
+
+    == Plan, 08:00-18:00 ==
+    Shifts: 14, for 96:00 hours in all
+    Kept: 14, added: 0
+    Service: 85.5% of calls answered within 20 s (target 80%)
+    Understaffed: 30 minutes
+
+Leave out `--keep-only` to see what to add. A saved plan fixes its breaks too, so blank that column
+to have them placed again. The other forecast has to have any days that the plan names.
 
 ## How a plan is chosen
 
@@ -50,7 +72,7 @@ once, so begin its days at a handover time.
 Time on tickets is pooled, so eight people finish a 4-hour ticket in half an hour. **That flatters a
 desk with few, long tickets,** where people can't really share the work.
 
-## The two files
+## The files
 
 **Volumes** are CSV, as in [examples/monday.csv](examples/monday.csv), with a row for every half hour
 that the desk is open. The columns are `time`, `calls` (up to 10,000, and fractions such as 12.5 are
@@ -67,9 +89,27 @@ The backlog is carried from one day to the next.
 | `shifts` | Each has a `length` such as `"7:30"`, which includes its `breaks`, and may have a `max_people` for each day. |
 | `breaks` | In the order they're taken. Each has `minutes`, and an `earliest_start` and `latest_start` that are counted from the start of the shift. |
 
+**Kept shifts** are CSV, read as the volumes are. Only `start` and `length` are required, and extra
+columns, such as a saved plan's `ticket_work`, are ignored. A header alone keeps nothing.
+
+| Column | Meaning | If it's blank |
+|-|-|-|
+| `start` | Any clock time, such as 08:15. It's the first such time from the day's opening on. | |
+| `length` | Such as 7:30. | |
+| `day` | A day's name in the volumes. | Every day. |
+| `people` | How many work it. Repeated rows add up. | 1. |
+| `breaks` | All of its breaks, as in `10:15-10:30 12:00-12:30`. These never move. | They're placed for each person. |
+| `kind` | Which of the desk's `shifts` it is, counted from 1. | The first that fits its length and any breaks. |
+
+A kept shift has to fit its kind and the opening hours, and counts toward `--max-people` and its
+kind's `max_people`. Breaks and ticket work keep to a step that divides the kept times. So one shift
+at 08:07 lets that day's breaks fall on any minute, and its search takes about seven times as long.
+
 ## How far to trust it
 
 **Proved** of each day's plan, for every input:
+- Every shift that's kept on that day is there, as many times as it was given, with its kind, its
+  hours and any breaks that were given. Getting a day's shifts from the file is only tested.
 - In every minute, the count on the phones is exactly the people who are on shift and neither on a
   break nor on ticket work. The counts on breaks and on tickets are exact too.
 - In every minute, the need is the fewest people who meet the desk's target for that half hour's
@@ -97,6 +137,8 @@ The backlog is carried from one day to the next.
   well, given the same opening backlog and `--max-backlog`. The proof leaves out one shortcut: that
   plan isn't looked for if the people allowed would be too few even working all day with no breaks.
 
+Those two promises about limits compare runs that keep the same shifts.
+
 **Where the proofs stop:** they start from what was read and end at the plan, before it's put into
 words. They don't say that a run ends, or that it ends without a panic. By Erlang C they mean
 `erlang_c` in [src/erlang.stet](src/erlang.stet), a recurrence in floating point.
@@ -110,6 +152,9 @@ words. They don't say that a run ends, or that it ends without a panic. By Erlan
 - That the recurrence agrees with the textbook's Erlang C formula.
 - The search: that it covers the need where it can, and keeps the limits on people and backlog. On
   small days it's compared with trying every plan.
+- That `--keep-only` adds nothing, and how well blank breaks are placed.
+- That a plan printed by `--csv`, and given back by `--keep` and `--keep-only` with the same inputs,
+  gives the same CSV and exit code.
 - That no step within a try keeps a plan with more empty minutes than one it had found.
 - Taking the limits on people off a day, and checking that day's plan against them.
 - That the shortcut above never skips a plan that keeps the limits, and that adding a `--max-people`
@@ -123,9 +168,9 @@ words. They don't say that a run ends, or that it ends without a panic. By Erlan
 
 The search doesn't promise the best plan. It may use a few more hours than it has to. Under limits on
 people that the plan without them doesn't keep, it may also show a shortage, or even empty minutes,
-that another plan would avoid. Lowering a limit, or adding a `max_people` to other limits, can get a
-worse plan even if the plan before kept it. A day with limits on people is usually searched without
-them too, which takes two or three times as long.
+that another plan would avoid. So may `--keep-only` with blank breaks. Lowering a limit, or adding a
+`max_people` to other limits, can get a worse plan even if the plan before kept it. A day with limits
+on people is usually searched without them too, which takes two or three times as long.
 
 Erlang C assumes that nobody hangs up and that no queue is left over from earlier, so take its figures
 as estimates, most of all during and just after an understaffed period.
