@@ -103,7 +103,7 @@ columns, such as a saved plan's `ticket_work`, are ignored. A header alone keeps
 
 A kept shift has to fit its kind and the opening hours, and counts toward `--max-people` and its
 kind's `max_people`. Breaks and ticket work keep to a step that divides the kept times. So one shift
-at 08:07 lets that day's breaks fall on any minute, and its search takes about seven times as long.
+at 08:07 lets that day's breaks fall on any minute, and the example takes about seven times as long.
 
 ## How far to trust it
 
