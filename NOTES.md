@@ -1,7 +1,9 @@
 # Notes
 
 ## Open questions
-None.
+- Should `--no-breaks` refuse a kept shift that has to have a break in its time? Moving a given break
+  or dropping the shift would break rule 11, leaving out a break rule 2, and printing it rule 13. So
+  for now it's refused, and no plan is printed.
 
 ## Rules that must always hold
 1. Someone who is on a break or on ticket work is never counted as being on the phones.
@@ -19,11 +21,13 @@ None.
 10. If a day's plan without limits on people keeps all of those limits, the plan with them ranks at
     least as well, given the same opening backlog and `--max-backlog`. The same goes for adding just
     `--max-people` to a plan that keeps it. It needn't hold of a limit that's lowered, or of a
-    `max_people` that's added to other limits. Rules 8 and 10 compare runs that keep the same shifts.
+    `max_people` that's added to other limits. Rules 8 and 10 compare runs that keep the same shifts
+    and have the same `--no-breaks`.
 11. Every kept shift is in the plan, as many times as it was given, with the hours and any breaks
     that were given, even if nothing needs it.
 12. A plan printed by `--csv`, and given back by `--keep` and `--keep-only` with the same inputs,
     gives the same CSV and exit code.
+13. No plan that's printed has a break in the time given to `--no-breaks`, even for a minute.
 
 ## Other rules
 - The answer target applies to every half hour, and not just to the day's average.
@@ -80,3 +84,11 @@ None.
   exceed a limit on people, including the default `--max-people`.
 - With `--keep`, every day's report counts its kept and added shifts, even if it keeps none.
 - `--csv` prints its header even if there are no shifts, and writes a day's name just as it was read.
+- `--no-breaks` takes one span of two different half hours, from 00:00 to 23:30. Anything else is
+  refused, and so is giving it twice, since one of the times would be lost.
+- That span goes by the clock on every day, and may pass midnight, so one day can meet it twice. A
+  break may end as it starts, or start as it ends. What's outside a day's hours has no effect on it.
+- No shift is added whose breaks can't all miss that span, even if the day is then understaffed or
+  over `--max-backlog`. Shifts may start and end in it, and ticket work may fall in it.
+- A kept row is refused if a given break is in that span, or its blank breaks can't all miss it. The
+  span has no say in which kind a blank `kind` means.
