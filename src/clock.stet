@@ -16,6 +16,12 @@ pub fn parse(text: Str) -> Minutes? {
   Minutes.of(Int(hours) * 60 + Int(minutes))
 }
 
+// Reads a clock time that's on the hour or the half hour.
+pub fn parse_half_hour(text: Str) -> Minutes? {
+  time = try parse(text)
+  if time < day_minutes and time % period_minutes == 0 { time } else { none }
+}
+
 // Writes a length of time, as in 7:30.
 pub fn length_text(minutes: Int) -> Text { "{minutes / 60}:{(minutes % 60).zero_pad(2)}" }
 

@@ -32,7 +32,7 @@ Row is csv.Csv
 pub fn parse(text: Str) -> List<Day> {
   var days = List<Day>(), names = Set<Text>()
   for (line, row) in read_rows(text) {
-    time = half_hour(row.time)
+    time = clock.parse_half_hour(row.time)
       else fail Invalid { message: "line {line}: time must be a half hour, like 09:00 or 14:30" }
     if days.first() is some(first) and first.name.is_empty() != row.day.is_empty() {
       fail Invalid { message: "line {line}: name the day in every row, or in none" }
@@ -92,11 +92,6 @@ fn decode_row(reader: csv.Reader) -> Row {
         + " so write thousands with no point, and round fractions to two decimals",
     }
   }
-}
-
-fn half_hour(text: Str) -> Minutes? {
-  time = try clock.parse(text)
-  if time < day_minutes and time % period_minutes == 0 { time } else { none }
 }
 
 // A missing row is refused, since treating it as a quiet half hour would hide a shortage.
