@@ -13,12 +13,19 @@ pub type Grid {
   pub readonly shapes: List<Shape>,  // One for each rule, in the same order.
 }
 
-// A permitted shift. It has no starts if it's longer than the day.
-pub data Shape { length: Int, starts: List<Int>, windows: List<Window> }
+// A permitted shift, whose breaks have to miss the day's `rush`. Its `starts` are those at which
+// one may be added, and there may be none.
+pub data Shape { length: Int, starts: List<Int>, windows: List<Window>, rush: List<Span> }
 
 pub data Window { length: Int, earliest: Int, latest: Int }
 
-pub fn Grid.new(rules: [ShiftRule], open_minutes: Int, kept: [Kept] = []) -> Grid {
+// The spans of `rush` are on half hours, and in order.
+pub fn Grid.new(
+  rules: [ShiftRule],
+  open_minutes: Int,
+  kept: [Kept] = [],
+  rush: [Span] = [],
+) -> Grid {
   var slot = period_minutes
   for rule in rules {
     slot = slot.gcd(rule.length.minutes)
@@ -34,11 +41,11 @@ pub fn Grid.new(rules: [ShiftRule], open_minutes: Int, kept: [Kept] = []) -> Gri
     for span in given { slot = slot.gcd(span.start) }
   }
 
-  shapes = rules.map(rule => shape_of(rule, open_minutes, slot))
+  shapes = rules.map(rule => shape_of(rule, open_minutes, rush, slot))
   Grid { slot_minutes: slot, slots: open_minutes / slot, shapes }
 }
 
-fn shape_of(rule: ShiftRule, open_minutes: Int, slot: Int) -> Shape {
+fn shape_of(rule: ShiftRule, open_minutes: Int, rush: [Span], slot: Int) -> Shape {
   // A shift starts on a half hour, or ends at closing time, which one of 7:45 otherwise couldn't.
   last_start = open_minutes - rule.length.minutes
   var starts = List<Int>()
@@ -56,7 +63,42 @@ fn shape_of(rule: ShiftRule, open_minutes: Int, slot: Int) -> Shape {
     windows[i - 1].latest = min(windows[i - 1].latest, windows[i].latest - windows[i - 1].length)
   }
 
-  Shape { length: rule.length.minutes / slot, starts, windows }
+  shape = Shape {
+    length: rule.length.minutes / slot,
+    starts,
+    windows,
+    rush: rush.map(span => span_in_slots(span, slot)),
+  }
+
+  Shape { ..shape, starts: starts.filter(start => shape.can_finish(start, 0, start)) }
+}
+
+// The first time from `from` on at which a break of this length would miss the rush.
+fn Shape.next_clear(self, from: Int, length: Int) -> Int {
+  var time = from
+  for span in @rush {
+    if span.overlaps(Span { start: time, end: time + length }) { time = span.end }
+  }
+
+  time
+}
+
+// Whether a shift that has `taken` some of its breaks can take the others from `from` on.
+fn Shape.can_finish(self, start: Int, taken: Size, from: Int) -> Bool {
+  var free_from = from
+  for window in @windows[taken..] {
+    time = @next_clear(max(free_from, start + window.earliest), window.length)
+    if time > start + window.latest { return false }
+    free_from = time + window.length
+  }
+
+  true
+}
+
+// Whether a break at this time in its window misses the rush, and lets the later ones miss it too.
+fn Shape.allows_break(self, start: Int, index: Size, time: Int) -> Bool {
+  length = @windows[index].length
+  @next_clear(time, length) == time and @can_finish(start, index + 1, time + length)
 }
 
 // What it's worth to have one more person working in each slot, kept as running totals.
@@ -76,14 +118,27 @@ pub fn Worth.of_shift(self, shift: Shift) -> Int {
 }
 
 // Puts each break in turn where it loses the least, and returns what the shift is then worth.
-fn Shape.place_breaks(self, start: Int, worth: Worth, on_break: fn(Span)) -> Int {
+// The shift has to be one that can take them all.
+inline fn Shape.place_breaks(self, start: Int, worth: Worth, on_break: fn(Span)) -> Int {
+  // This is the search's inner loop, so a day with no rush gets a copy without that test.
+  if @rush.is_empty() { return @place_where(start, worth, (_, _) => true, on_break) }
+  @place_where(start, worth, (index, time) => @allows_break(start, index, time), on_break)
+}
+
+fn Shape.place_where(
+  self,
+  start: Int,
+  worth: Worth,
+  is_allowed: fn(Size, Int) -> Bool,
+  on_break: fn(Span),
+) -> Int {
   var total = worth.of(start, @length), free_from = start
-  for window in @windows {
-    var best = max(free_from, start + window.earliest)
+  for index, window in @windows {
+    var best = @next_clear(max(free_from, start + window.earliest), window.length)
     var least = worth.of(best, window.length)
     for time in best + 1..=start + window.latest {
       lost = worth.of(time, window.length)
-      if lost < least { (best, least) = (time, lost) }
+      if lost < least and is_allowed(index, time) { (best, least) = (time, lost) }
     }
 
     total -= least
@@ -132,13 +187,11 @@ pub fn Grid.could_work(self, shift: Shift, slot: Size) -> Bool {
 pub fn Grid.in_slots(self, kept: Kept) -> Shift {
   earliest = @shift(kept.rule, kept.span.start / @slot_minutes, Worth(@slots, _ => 0))
   given = kept.breaks else return earliest
-  Shift {
-    ..earliest,
-    breaks: given.map(span => Span {
-      start: span.start / @slot_minutes,
-      end: span.end / @slot_minutes,
-    }),
-  }
+  Shift { ..earliest, breaks: given.map(span => span_in_slots(span, @slot_minutes)) }
+}
+
+fn span_in_slots(span: Span, slot_minutes: Int) -> Span {
+  Span { start: span.start / slot_minutes, end: span.end / slot_minutes }
 }
 
 pub fn Grid.in_minutes(self, shift: Shift) -> Shift {

@@ -109,3 +109,65 @@ test "any rule's breaks are placed within their windows" (
     expect grid.in_minutes(grid.shift(0, start, worth)).follows([permitted], 480)
   }
 }
+
+test "a break may end as the rush starts, or start as it ends" {
+  grid = Grid([rule(180, [(30, 30, 120)])], 180, rush: [Span { start: 60, end: 120 }])
+  (values, time) = each(([9, 1, 0, 0, 2, 9], 30), ([9, 2, 0, 0, 1, 9], 120))
+  expect grid.in_minutes(grid.shift(0, 0, Worth(6, slot => values[slot])))
+    == shift(0, 180, [(time, time + 30)])
+}
+
+test "a break isn't put off until the next one would be in the rush" {
+  rules = [rule(180, [(30, 30, 60), (30, 60, 90)])]
+  grid = Grid(rules, 180, rush: [Span { start: 90, end: 120 }])
+  expect grid.in_minutes(grid.shift(0, 0, Worth(6, slot => Int(slot == 1))))
+    == shift(0, 180, [(30, 60), (60, 90)])
+}
+
+// Tries every start for every break, to see whether they can all miss the busy minutes of a shift.
+fn can_miss(breaks: [BreakRule], is_busy: [Bool]) -> Bool {
+  var ends: List<Int> = [0]
+  for each in breaks {
+    var next = List<Int>()
+    for start in each.earliest_start.minutes..=each.latest_start.minutes {
+      end = start + each.minutes
+      if ends.any(last => last <= start) and not is_busy[start..end].has(true) { next.push(end) }
+    }
+
+    ends = next
+  }
+
+  not ends.is_empty()
+}
+
+test "a rush rules out just the starts and the minutes that it has to" (
+  rests: Rests,
+  work_after: Stretch,
+  in_rush: [(Bool, Bool); 10],
+  values: [u8; 16],
+) {
+  permitted = rule_around(rests, work_after)
+  is_busy = List.filled_by(300, minute => in_rush[minute / 30] == (true, true))
+  rush = List
+    .filled_by(10, period => Span { start: period * 30, end: period * 30 + 30 })
+    .filter(span => is_busy[span.start])
+  grid = Grid([permitted], 300, rush: rush)
+  step = grid.slot_minutes
+  starts = Grid([permitted], 300).shapes[0].starts
+    .filter(start => can_miss(permitted.breaks, is_busy[start * step..]))
+  expect grid.shapes[0].starts == starts
+
+  worth = Worth(grid.slots, slot => values[slot * 16 / grid.slots])
+  for start in starts {
+    placed = grid.shift(0, start, worth)
+    timed = grid.in_minutes(placed)
+    expect timed.follows([permitted], 300)
+    expect timed.breaks.all(span => not is_busy[span.start..span.end].has(true))
+    for minute in timed.span.start..timed.span.end {
+      var also_then = copy is_busy
+      also_then[minute] = true
+      expect grid.could_work(placed, minute / step)
+        == can_miss(permitted.breaks, also_then[timed.span.start..])
+    }
+  }
+}

@@ -6,6 +6,8 @@ pub data Span { start: Int, end: Int }
 
 pub fn Span.covers(self, time: Int) -> Bool { @start <= time < @end }
 
+pub fn Span.overlaps(self, other: Span) -> Bool { @start < other.end and other.start < @end }
+
 pub fn Span.length(self) -> Int { @end - @start }
 
 pub fn Span.moved(self, change: Int) -> Span { Span { start: @start + change, end: @end + change } }
