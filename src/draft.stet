@@ -3,21 +3,28 @@ import ./backlog { Backlog }
 import ./clock { period_minutes }
 import ./desk { People, ShiftRule }
 import ./grid { Grid, Shape, Worth }
-import ./shifts { Kept, Shift }
+import ./rush { Rush }
+import ./shifts { Kept, Shift, Span }
 
 // By half hour, the people who have to be on the phones and the tickets that arrive. The kept
-// shifts are still in minutes.
+// shifts are still in minutes, and so is `rush`, which is when `no_breaks` falls on this day.
 pub data Demand {
   need: List<Size>,
   arrivals: List<Size>,
   opening: Backlog,
   limits: Limits,
   kept: List<Kept> = [],
+  rush: List<Span> = [],
 } where need.size == arrivals.size
 
-// What the manager allows each day: how many shifts, how many tickets carried forward, and whether
-// any shifts may be added to the kept ones.
-pub data Limits { people: People = default_people, backlog: Size? = none, may_add: Bool = true }
+// What the manager allows each day: how many shifts, how many tickets carried forward, whether any
+// shifts may be added to the kept ones, and when nobody may be on a break.
+pub data Limits {
+  people: People = default_people,
+  backlog: Size? = none,
+  may_add: Bool = true,
+  no_breaks: Rush? = none,
+}
 
 // Far more than any desk has. It stops a mistyped volume or backlog from using up all memory.
 pub const default_people = 100_000
@@ -36,7 +43,7 @@ pub data Problem {
 }
 
 pub fn Problem.new(rules: [ShiftRule], demand: Demand) -> Problem {
-  grid = Grid(rules, demand.open_minutes(), demand.kept)
+  grid = Grid(rules, demand.open_minutes(), demand.kept, demand.rush)
   kept = demand.kept.map(shift => grid.in_slots(shift))
   var movable = List<Size>()
   for index, shift in demand.kept {

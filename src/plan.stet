@@ -99,6 +99,7 @@ pub fn plan_day(
     opening,
     limits,
     kept: kept else [],
+    rush: limits.no_breaks?.within(day.opens, day.minutes()) else [],
   })
 
   before_tickets = coverage.count(shifts.map(shift => Duty { shift, ticket_work: [] }), need)

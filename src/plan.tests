@@ -1,3 +1,4 @@
+import ./rush { Rush }
 import ./samples { Few, Kind, Scene, day_with, desk_with, rule }
 
 test "spare time goes to tickets until they run out" (scene: Scene, people: Few?) {
@@ -60,4 +61,28 @@ test "limits on each kind of shift that the plan already keeps don't invent a sh
   plan = plan_day(desk, day_with(calls.map(count => (count, 0))), Backlog(0, 600), Limits {})
   expect plan.shortfalls == []
   expect plan.duties.map(duty => duty.shift.span.length()) == List.filled(14, 450)
+}
+
+test "the example is covered with nobody on a break from 10:00 to 11:00" {
+  plan = plan_example(Limits { no_breaks: Rush { from: 600, until: 660 } })
+  expect plan.shortfalls == [] and plan.minutes[120..180].all(each => each.breaks == 0)
+}
+
+// A scene opens at 09:00. These spans begin and end around then, and half of them pass midnight.
+test "nobody is on a break in the rush" (scene: Scene, first: Few, skipped: Few, limit: Few?) {
+  set_time_limit(120s)
+  (from, until) = (510 + first * 30, 510 + (first + 1 + skipped) % 11 * 30)
+  plan = scene.plan(Limits { backlog: limit, no_breaks: Rush { from, until } })
+  var time = from
+  while time != until {
+    if plan.minutes.get(time - 540) is some(headcount) { expect headcount.breaks == 0 }
+    time = (time + 1) % 1440
+  }
+}
+
+test "a rush that's outside the opening hours changes nothing" (scene: Scene, limit: Few?) {
+  set_time_limit(120s)
+  closed = Rush { from: 540 + scene.volumes.size * 30, until: 540 }
+  expect scene.plan(Limits { backlog: limit, no_breaks: closed }).duties
+    == scene.plan(Limits { backlog: limit }).duties
 }

@@ -24,6 +24,10 @@ pub fn choose_shifts(rules: [ShiftRule], demand: Demand) -> List<Shift> {
     panic("the search proposed a shift that isn't permitted")
   }
 
+  if chosen.any(shift => shift.has_break_in(demand.rush)) {
+    panic("the search proposed a break in the rush")
+  }
+
   chosen
 }
 

@@ -429,3 +429,25 @@ test "limits do no harm between runs that keep the same shifts" (
   expect rank(choose_shifts(rules, asked.with_people(unlimited.size)), asked)
     <= rank(unlimited, asked)
 }
+
+fn half_hour(period: Int) -> Span { Span { start: period * 30, end: period * 30 + 30 } }
+
+test "a rush moves a blank break, even if that adds a shift" {
+  rules = [rule(120, [(30, 30, 60)]), rule(30, [])]
+  asked = Demand { ..demand([1, 0, 1, 1]), kept: [hours(0, 120)] }
+  expect choose_shifts(rules, asked) == [shift(0, 120, [(30, 60)])]
+  expect choose_shifts(rules, Demand { ..asked, rush: [half_hour(1)] })
+    == [shift(0, 120, [(60, 90)]), Shift { ..shift(60, 90, []), rule: 1 }]
+}
+
+test "on every small day with a rush, three people can't be spread more thinly" {
+  set_time_limit(120s)
+  period = each(1..=3)
+  options = all_shifts(150).filter(one => one.breaks.all(span => span.start / 30 != period))
+  for code in 0..3.pow(5) {
+    need = List.filled_by(5, index => Need(1 + code / 3.pow(index) % 3))
+    asked = Demand { ..demand(need, Limits { people: 3 }), rush: [half_hour(period)] }
+    chosen = choose_shifts([rule(60, []), rule(120, [(15, 30, 75)])], asked)
+    expect shortage(chosen, need) == least_shortage([], options, 3, need)
+  }
+}

@@ -49,6 +49,10 @@ pub fn Shift.works_until(self, time: Int) -> Int? {
   if next.covers(time) { none } else { next.start }
 }
 
+pub fn Shift.has_break_in(self, spans: [Span]) -> Bool {
+  @breaks.any(taken => spans.any(span => taken.overlaps(span)))
+}
+
 pub spec fn is_permitted(shift: Shift, rules: [ShiftRule], open_minutes: Int) -> Bool {
   shift.rule < rules.size
     and 0 <= shift.span.start
