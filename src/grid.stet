@@ -73,6 +73,12 @@ fn shape_of(rule: ShiftRule, open_minutes: Int, rush: [Span], slot: Int) -> Shap
   Shape { ..shape, starts: starts.filter(start => shape.can_finish(start, 0, start)) }
 }
 
+// Whether a shift can take all of its breaks outside a rush that's counted from the shift's start.
+// Unlike a day's, that may begin at any minute.
+pub fn can_miss_rush(rule: ShiftRule, rush: [Span]) -> Bool {
+  not shape_of(rule, rule.length.minutes, rush, 1).starts.is_empty()
+}
+
 // The first time from `from` on at which a break of this length would miss the rush.
 fn Shape.next_clear(self, from: Int, length: Int) -> Int {
   var time = from

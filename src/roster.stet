@@ -2,6 +2,8 @@
 import csv
 import ./clock { day_minutes, length_text }
 import ./desk { Hours, People, ShiftRule }
+import ./grid
+import ./rush { Rush }
 import ./shifts { Kept, Shift, Span }
 import ./volumes { Day, Invalid }
 
@@ -24,7 +26,13 @@ data Row {
 
 Row is csv.Csv
 
-pub fn parse(text: Str, rules: [ShiftRule], days: [Day], max_people: People) -> Roster {
+pub fn parse(
+  text: Str,
+  rules: [ShiftRule],
+  days: [Day],
+  max_people: People,
+  no_breaks: Rush? = none,
+) -> Roster {
   positions = Map.of(List.filled_by(days.size, index => index), index => (days[index].name, index))
   var roster = Roster { by_day: Map() }
   for (line, row) in read_rows(text) {
@@ -38,6 +46,7 @@ pub fn parse(text: Str, rules: [ShiftRule], days: [Day], max_people: People) -> 
         entry.check_hours(days[index])
       }
 
+      if no_breaks is some(rush) { entry.check_breaks(rules[entry.shift.rule], rush) }
       roster.by_day.get_or_insert(row.day, []).push(entry)
     } catch e {
       fail Invalid { message: "line {line}: {e.message}" }
@@ -157,6 +166,26 @@ fn Entry.check_hours(self, day: Day) {
   fail Invalid {
     message: "{day.time(span.start)}-{day.time(span.end)} runs outside the opening hours"
       + "{on_day(day)}, {day.time(0)}-{day.time(day.minutes())}",
+  }
+}
+
+// A kept shift can't be dropped, and its given breaks can't move, so no plan could have such a row.
+fn Entry.check_breaks(self, rule: ShiftRule, no_breaks: Rush) {
+  start = @shift.span.start
+  rush = no_breaks.within(start, rule.length.minutes)
+  if @shift.breaks is some(given) {
+    clash =
+      given.first_where(taken => rush.any(span => span.moved(start).overlaps(taken))) else return
+    fail Invalid {
+      message: "the break at {clock.time_text(clash.start)}-{clock.time_text(clash.end)}"
+        + " overlaps --no-breaks {no_breaks}",
+    }
+  }
+
+  if grid.can_miss_rush(rule, rush) { return }
+  fail Invalid {
+    message: "--no-breaks {no_breaks} leaves no room for the breaks of kind {@shift.rule + 1},"
+      + " which has {breaks_wanted(rule, start)}",
   }
 }
 

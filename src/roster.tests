@@ -117,3 +117,31 @@ test "shifts that alone exceed a limit on people are refused, with the limit and
   expect row_refusal(",23:00,1:00,{Int.max_value()},,\n".repeat(2))
     == "kept shifts come to 18446744073709551614 on Fri, but --max-people is 5"
 }
+
+fn rush_refusal(row: Str) -> Text {
+  text = "day,start,length,kind,breaks\n{row}"
+  _ = parse(text, permitted(), weekend(), 5, Rush { from: 1410, until: 30 }) catch e {
+    return e.message
+  }
+
+  "accepted"
+}
+
+test "a given break is refused if even a minute of it is in the rush" {
+  expect rush_refusal("Sat,22:45,2:00,,23:15-23:30\n,23:45,2:00,,00:30-00:45") == "accepted"
+  expect rush_refusal("Sat,22:45,2:00,,23:16-23:31")
+    == "line 2: the break at 23:16-23:31 overlaps --no-breaks 23:30-00:30"
+  expect rush_refusal(",23:45,2:00,,00:29-00:44")
+    == "line 2: the break at 00:29-00:44 overlaps --no-breaks 23:30-00:30"
+  expect rush_refusal("Sat,22:30,2:00,,23:00-23:15 23:55-00:05")
+    == "line 2: the break at 23:55-00:05 overlaps --no-breaks 23:30-00:30"
+}
+
+test "blank breaks are refused just if they can't all miss the rush" {
+  expect rush_refusal("Sat,22:45,2:00,,\n,23:30,2:00,,\n,23:30,1:00,,") == "accepted"
+  expect rush_refusal("Sat,22:35,2:00,3,\n,23:29,2:00,3,") == "accepted"
+  expect rush_refusal(each("Sat,22:46,2:00,,", "Sat,22:36,2:00,3,")).contains("leaves no room")
+  expect rush_refusal(",23:29,2:00,,")
+    == "line 2: --no-breaks 23:30-00:30 leaves no room for the breaks of kind 2,"
+      + " which has 15 minutes starting from 23:59 to 00:29"
+}
