@@ -8,6 +8,7 @@ import ./draft { Limits, default_people }
 import ./plan { plan_day }
 import ./report
 import ./roster { Roster }
+import ./rush { Rush }
 import ./volumes { Day }
 
 // Plans help desk shifts and breaks from call and ticket volumes.
@@ -17,6 +18,7 @@ data Options {
   backlog: Tickets = 0,  // tickets that are waiting at the start
   max_people: People = default_people,  // plan at most this many shifts a day
   max_backlog: Tickets?,  // add hours until each day carries forward at most this many tickets
+  no_breaks: Rush?,  // a time when nobody is on a break, like 10:00-11:00
   keep: cli.File?,  // a CSV file of shifts that must be in the plan, by their start and length
   keep_only: Bool,  // add no shifts to the kept ones
   csv: Bool,  // print the shifts as CSV, in place of the report
@@ -24,7 +26,9 @@ data Options {
 
 type Tickets = Int where 0 <= it <= 1_000_000_000
 
-Options is cli.Cli { volumes as "VOLUMES", desk as "DESK" }
+Options is cli.Cli {
+  volumes as "VOLUMES", desk as "DESK", no_breaks as "--no-breaks SPAN"
+}
 
 // Each case holds the message for the user.
 type Failure = bad_input(Text) | lost_output(Text)
@@ -60,7 +64,9 @@ fn run(options: Options) -> Bool {
   settings = desk.parse(desk_text) catch e { fail Failure.bad_input("{options.desk.text()}: {e}") }
   file = options.keep else return print_plans(settings, days, none, options)
   kept_text = read(file)
-  staff = roster.parse(kept_text, settings.shifts, days, options.max_people) catch e {
+  staff = roster.parse(
+    kept_text, settings.shifts, days, options.max_people, options.no_breaks,
+  ) catch e {
     fail Failure.bad_input("{file.text()}: {e.message}")
   }
 
@@ -78,6 +84,7 @@ fn print_plans(settings: Desk, days: [Day], staff: Roster?, options: Options) ->
       and limits.people == options.max_people
       and limits.backlog == options.max_backlog
       and limits.may_add == (not options.keep_only)
+      and limits.no_breaks == options.no_breaks
   }
 
   // It's given the shifts that are kept on that day.
@@ -113,6 +120,7 @@ fn print_plans(settings: Desk, days: [Day], staff: Roster?, options: Options) ->
     people: options.max_people,
     backlog: options.max_backlog,
     may_add: not options.keep_only,
+    no_breaks: options.no_breaks,
   }
 
   var meets_targets = true, waiting = Backlog(options.backlog, settings.ticket_handle_seconds)
@@ -142,6 +150,12 @@ fn main() -> u8 {
   }
 
   options = cli.read<Options>("shift-shapes") catch e { return cli.report(e) }
+
+  // A repeated option keeps its last value, which here would allow breaks in a time that was given.
+  if Env.args().count(arg => arg.cut('=').0 == "--no-breaks") > 1 {
+    return report_error(2, "--no-breaks can only be given once")
+  }
+
   meets_targets = run(options) catch failure {
     return match failure {
       :bad_input(message) => report_error(2, message)

@@ -252,27 +252,37 @@ test "--csv has one header, quotes only where it must, and keeps the exit code" 
 }
 
 // `shifts` go in the desk's file.
-fn run_keeping(volumes_csv: Str, shifts: Str, kept_csv: Str, options: Str = "") -> CommandResult {
+fn run_with(volumes_csv: Str, shifts: Str, options: Str) -> CommandResult {
   write_file("volumes", volumes_csv)
   write_file("settings", "{desk_json.cut('[').0}[{shifts}]}")
-  write_file("kept", kept_csv)
-  run_command("volumes settings --keep kept {options}")
+  run_command("volumes settings {options}")
 }
 
-// A day from 09:00, with the calls and tickets of each half hour.
-fn day_of(periods: [(F64, Int)]) -> Text {
+fn run_keeping(volumes_csv: Str, shifts: Str, kept_csv: Str, options: Str = "") -> CommandResult {
+  write_file("kept", kept_csv)
+  run_with(volumes_csv, shifts, "--keep kept {options}")
+}
+
+// A day with the calls and tickets of each half hour.
+fn day_of(periods: [(F64, Int)], opens: Int = 540) -> Text {
   var rows = "time,calls,tickets\n"
   for i, (calls, tickets) in periods {
-    rows.add("{clock.time_text(540 + i * 30)},{calls},{tickets}\n")
+    rows.add("{clock.time_text(opens + i * 30)},{calls},{tickets}\n")
   }
 
   rows
 }
 
 // A permitted shift with a break of half an hour.
-fn two_hours(earliest: Str = "0:30", latest: Str = "1:00") -> Text {
-  `{"length": "2:00", "breaks": [{"minutes": 30, `
+fn with_break(length: Str, earliest: Str, latest: Str) -> Text {
+  `{"length": "`
+    + length
+    + `", "breaks": [{"minutes": 30, `
     + "\"earliest_start\": \"{earliest}\", \"latest_start\": \"{latest}\"}]}"
+}
+
+fn two_hours(earliest: Str = "0:30", latest: Str = "1:00") -> Text {
+  with_break("2:00", earliest, latest)
 }
 
 const one_hour = `{"length": "1:00"}`
@@ -367,6 +377,81 @@ test "--keep-only needs --keep, which needs its file" with scenarios {
   })
 }
 
+fn calls_of(calls: [Int], opens: Int = 540) -> Text {
+  day_of(calls.map(count => (F64(count), 0)), opens)
+}
+
+fn csv_of(rows: Str) -> CommandResult { CommandResult { stdout: csv_header + rows } }
+
+const no_breaks_report: [u8] = embed "../test/no_breaks_report.txt"
+const no_breaks_short_report: [u8] = embed "../test/no_breaks_short_report.txt"
+
+test "--no-breaks is kept though it adds hours, or leaves the phones short" with scenarios {
+  with_tool(() => {
+    shifts = two_hours() + `, {"length": "0:30", "breaks": [], "max_people": 1}`
+    expect run_with(calls_of([2, 0, 2, 2]), shifts, "--no-breaks 09:30-10:00")
+      == report_with(0, no_breaks_report)
+    options = "--no-breaks 10:00-10:30 --max-people 2"
+    expect run_with(calls_of([5, 2, 2, 5, 5]), with_break("2:30", "0:30", "1:30"), options)
+      == report_with(1, no_breaks_short_report)
+  })
+}
+
+test "breaks may touch both ends of --no-breaks, which may pass midnight" with scenarios {
+  shift = with_break("3:00", "0:30", "2:00")
+  with_tool(() => {
+    expect run_with(calls_of([5, 2, 2, 2, 2, 5]), shift, "--no-breaks 10:00-11:00 --csv")
+      == csv_of(",09:00,3:00,1,09:30-10:00,\n,09:00,3:00,1,11:00-11:30,\n")
+    expect run_with(calls_of([5, 2, 2, 2, 2, 5], 1350), shift, "--no-breaks 23:30-00:30 --csv")
+      == csv_of(",22:30,3:00,1,23:00-23:30,\n,22:30,3:00,1,00:30-01:00,\n")
+  })
+}
+
+test "--no-breaks goes by the clock on every day, and allows ticket work" with scenarios {
+  week = "day,time,calls,tickets\n"
+    + "Mon,09:00,2,4\nMon,09:30,0,0\nMon,10:00,2,0\nMon,10:30,0,0\nMon,11:00,2,0\n"
+    + "Tue,08:30,2,5\nTue,09:00,0,0\nTue,09:30,0,0\nTue,10:00,0,0\nTue,10:30,2,0\n"
+    + "Sat,13:00,2,0\nSat,13:30,0,0\nSat,14:00,2,0\nSat,14:30,2,0\nSat,15:00,2,0\n"
+  with_tool(() => {
+    expect run_with(week, with_break("2:30", "0:30", "1:30"), "--no-breaks 08:00-10:00 --csv")
+      == csv_of(
+        "Mon,09:00,2:30,1,10:30-11:00,09:30-10:00\nTue,08:30,2:30,1,10:00-10:30,09:00-10:00\n"
+          + "Sat,13:00,2:30,1,13:30-14:00,\n"
+      )
+  })
+}
+
+test "a kept shift's blank break misses --no-breaks, or the shift is refused" with scenarios {
+  day = calls_of([0, 0, 0, 0, 2, 2, 0])
+  shift = with_break("3:00", "0:30", "1:15")
+  kept = "start,length\n09:15,3:00\n"
+  with_tool(() => {
+    expect run_keeping(day, shift, kept, "--no-breaks 10:00-10:30 --keep-only --csv")
+      == csv_of(",09:15,3:00,1,10:30-11:00,\n")
+    expect run_keeping(day, shift, kept, "--no-breaks 10:00-11:00 --csv") == refused(
+      "kept: line 2: --no-breaks 10:00-11:00 leaves no room for the breaks of kind 1,"
+        + " which has 30 minutes starting from 09:45 to 10:30"
+    )
+  })
+}
+
+test "if --no-breaks rules out every shift, the day is shown as understaffed" with scenarios {
+  with_tool(() => {
+    run = run_command("day desk --no-breaks 09:30-10:00")
+    expect run.exit_code == 1 and run.stdout.contains("\nShifts: 0,")
+    expect run.stdout.contains("\nUnderstaffed: 90 minutes\n")
+  })
+}
+
+test "--no-breaks takes one span of two different half hours" with scenarios {
+  value = each("10:15-11:00", "10:00-10:00", "10:00", "", "10:00-11:00 --no-breaks 14:00-15:00")
+  with_tool(() => {
+    run = run_command("day desk --csv --no-breaks {value}")
+    expect run.exit_code == 2 and run.stdout.is_empty()
+    expect run.stderr.lines()[0].contains("--no-breaks")
+  })
+}
+
 data Night { name: Text, periods: [(Few, Few); 5] }
 
 // The nights pass midnight. Their names are any text, with a number to tell them apart.
@@ -391,6 +476,7 @@ test "a saved plan that's kept alone gives the same CSV and exit code" (
   starts: [Few; 2],
   room: Few?,
   most_tickets: Few?,
+  has_rush: Bool,
 ) with scenarios {
   set_time_limit(120s)
 
@@ -404,6 +490,7 @@ test "a saved plan that's kept alone gives the same CSV and exit code" (
 
   if room is some(more) { options.add(" --max-people {2 + more}") }
   if most_tickets is some(most) { options.add(" --max-backlog {most}") }
+  if has_rush { options.add(" --no-breaks 23:30-00:00") }
   with_tool(() => {
     added_to = run_keeping(volumes_of(nights), shifts, kept, options)
     for saved in [added_to, run_command("volumes settings {options}")] {
