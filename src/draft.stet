@@ -80,7 +80,14 @@ pub fn Problem.without_limits_on_people(self) -> Problem {
 pub fn Problem.most_people(self) -> Int {
   var room: Int = @demand.limits.people
   for rule, shape in @grid.shapes {
-    if not shape.starts.is_empty() { room -= min(@people_by_rule[rule] else room, room) }
+    // A rush can rule out every start of a kind but that of a kept shift.
+    most = if shape.starts.is_empty() {
+      @kept.count(shift => shift.rule == rule)
+    } else {
+      @people_by_rule[rule] else room
+    }
+
+    room -= min(most, room)
   }
 
   @demand.limits.people - room
@@ -96,8 +103,9 @@ pub fn Problem.wants_more_than(self, people: Int) -> Bool {
     people_by_rule: @grid.shapes.map(_ => people),
   }
 
-  has_excess = all_day.excess(self).seconds > 0
-  worth = Worth(@grid.slots, slot => Int(has_excess or all_day.short(self, slot) > 0))
+  excess = all_day.excess(self)
+  worth =
+    Worth(@grid.slots, slot => Int(excess.is_helped_at(slot) or all_day.short(self, slot) > 0))
   any rule in 0..@grid.shapes.size {
     all_day.has_room(self, rule) and @grid.best_offer(rule, worth) is not none
   }
@@ -221,6 +229,8 @@ pub fn Draft.gain(self, problem: Problem, slot: Size) -> Int {
 // The ticket work that would be left beyond the backlog's limit. Only spare time from `first_slot`
 // on affects it, since the tickets ran out just before then.
 pub data Excess { seconds: Int, first_slot: Int }
+
+pub fn Excess.is_helped_at(self, slot: Size) -> Bool { @seconds > 0 and slot >= @first_slot }
 
 pub fn Draft.excess(self, problem: Problem) -> Excess {
   demand = problem.demand

@@ -373,8 +373,7 @@ fn fill(edit draft: Draft, problem: Problem, weights: Weights, round: Round, edi
 fn weighted_worth(draft: Draft, problem: Problem, weights: Weights, edit rng: Rng) -> Worth {
   excess = draft.excess(problem)
   Worth(problem.grid.slots, slot => {
-    helps_tickets = excess.seconds > 0 and slot >= excess.first_slot
-    var value = if helps_tickets { weights.tickets } else { 0 }
+    var value = if excess.is_helped_at(slot) { weights.tickets } else { 0 }
     if draft.short(problem, slot) > 0 {
       bonus = if draft.is_empty_at(problem, slot) { weights.empty } else { 0 }
       value = (draft.gain(problem, slot) + bonus) * weights.slots[slot]

@@ -451,3 +451,29 @@ test "on every small day with a rush, three people can't be spread more thinly" 
     expect shortage(chosen, need) == least_shortage([], options, 3, need)
   }
 }
+
+// After the rush has begun, a shift of an hour and a half would have to take its break in it.
+fn morning_only() -> Demand {
+  Demand { ..demand([1, 0, 1, 0, 0]), rush: [Span { start: 60, end: 150 }] }
+}
+
+test "the plan without limits isn't ruled out by tickets that no shift can reach" {
+  limits = Limits { people: 2, backlog: 0 }
+  asked = Demand { ..morning_only(), arrivals: [0, 0, 0, 0, 9], limits }
+  problem = Problem([Kind.fixed_break.rule()], asked)
+  expect might_keep_limits(problem.without_limits_on_people(), problem)
+}
+
+test "the plan without limits isn't ruled out by a kept shift whose kind can't be added" {
+  var hour = rule(60, [])
+  hour.max_people = 0
+  asked = Demand {
+    ..demand([0, 1, 0, 0]),
+    kept: [hours(15, 105)],
+    rush: [half_hour(1), half_hour(3)],
+  }
+
+  problem = Problem([rule(90, [(30, 45, 45)]), hour], asked)
+  expect problem.grid.shapes[0].starts == []
+  expect might_keep_limits(problem.without_limits_on_people(), problem)
+}
