@@ -242,7 +242,10 @@ pub fn Draft.excess(self, problem: Problem) -> Excess {
     var spare = 0
     for slot in end - slots_per_period..end { spare += max(@working[slot] - problem.need[slot], 0) }
     left += arrived * demand.opening.handle_seconds - spare * problem.grid.slot_minutes * 60
-    if left < 0 { (left, first_slot) = (0, end) }
+
+    // Time before the tickets ran out exactly is no use either. That only matters if some shifts
+    // can't go on to the later tickets, since those would be added for nothing.
+    if left < 0 or (left == 0 and problem.grid.some_end_early) { (left, first_slot) = (0, end) }
   }
 
   Excess { seconds: max(left - limit * demand.opening.handle_seconds, 0), first_slot }

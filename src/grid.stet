@@ -10,7 +10,8 @@ import ./shifts { Kept, Shift, Span }
 pub type Grid {
   pub readonly slot_minutes: Int,
   pub readonly slots: Size,
-  pub readonly shapes: List<Shape>,  // One for each rule, in the same order.
+  pub readonly shapes: List<Shape>,   // One for each rule, in the same order.
+  pub readonly some_end_early: Bool,  // The rush lets some kind be added, but not up to closing.
 }
 
 // A permitted shift, whose breaks have to miss the day's `rush`. Its `starts` are those at which
@@ -42,7 +43,10 @@ pub fn Grid.new(
   }
 
   shapes = rules.map(rule => shape_of(rule, open_minutes, rush, slot))
-  Grid { slot_minutes: slot, slots: open_minutes / slot, shapes }
+  slots = open_minutes / slot
+  some_end_early =
+    shapes.any(shape => shape.starts.last() is some(start) and start + shape.length < slots)
+  Grid { slot_minutes: slot, slots, shapes, some_end_early }
 }
 
 fn shape_of(rule: ShiftRule, open_minutes: Int, rush: [Span], slot: Int) -> Shape {

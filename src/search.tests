@@ -477,3 +477,37 @@ test "the plan without limits isn't ruled out by a kept shift whose kind can't b
   expect problem.grid.shapes[0].starts == []
   expect might_keep_limits(problem.without_limits_on_people(), problem)
 }
+
+test "no shift is added for tickets that arrive after it has ended" {
+  asked = Demand { ..morning_only(), arrivals: [0, 0, 0, 0, 9], limits: Limits { backlog: 0 } }
+  var short = rule(30, [])
+  most = each(0..=2)
+  short.max_people = most
+  expect choose_shifts([Kind.fixed_break.rule(), short], asked).map(one => one.span.start)
+    == [0] + List.filled(most, 120)
+}
+
+// The generated people, less those who'd be refused for having a break in the rush.
+fn kept_outside(rush: Span, staff: Staff, rules: [ShiftRule]) -> List<Kept> {
+  kept_shifts(staff, rules, 150, 15).filter(one => {
+    grid.can_miss_rush(rules[one.rule], [rush.moved(-one.span.start)])
+      and not one.shift([]).has_break_in([rush])
+  })
+}
+
+test "limits do no harm between runs with the same rush" (day: Workload, staff: Staff, at: Need) {
+  set_time_limit(120s)
+  var rules = day.kinds.map(kind => kind.rule()), asked = day.demand()
+  rush = Span { start: at / 2 * 30, end: (at / 2 + 1 + at % 2) * 30 }
+  asked.rush = [rush]
+  asked.kept = kept_outside(rush, staff, rules)
+  looser = Problem(rules, asked)
+  unlimited = choose_shifts(rules, asked)
+  for_phones = choose_shifts(rules, Demand { ..asked, limits: Limits {} })
+  expect rank(unlimited, asked)[..2] <= rank(for_phones, asked)[..2]
+
+  total = asked.with_people(unlimited.size)
+  for index, edit each in rules { each.max_people = unlimited.count(one => one.rule == index) }
+  expect might_keep_limits(looser, Problem(rules, total))
+  expect rank(choose_shifts(rules, total), asked) <= rank(unlimited, asked)
+}
