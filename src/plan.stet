@@ -6,6 +6,7 @@ import ./coverage {
 }
 import ./desk { Desk }
 import ./draft { Demand, Limits }
+import ./rush { Rush }
 import ./search
 import ./service { Service }
 import ./shifts { Kept, is_permitted }
@@ -30,6 +31,14 @@ pub spec fn Plan.is_on_target(self) -> Bool {
     and if @limits.backlog is some(limit) { @ledger.closing.tickets <= limit }
 }
 
+pub spec fn Plan.has_no_break_in(self, rush: Rush) -> Bool {
+  every duty in @duties {
+    every span in duty.shift.breaks {
+      every minute in span.start..span.end { not rush.covers(@day.opens + minute) }
+    }
+  }
+}
+
 pub fn Plan.meets_targets(self) -> Bool { @shortfalls.is_empty() and @tickets_over_limit() == 0 }
 
 pub fn Plan.tickets_over_limit(self) -> Int {
@@ -52,6 +61,12 @@ pub fn plan_day(
   // These two hold because they're checked on every call.
   claim every duty in result.duties { is_permitted(duty.shift, desk.shifts, result.minutes.size) }
   claim every each in result.minutes { each.tickets == 0 or each.phones >= each.need }
+
+  // No break has a minute in the rush, which is checked too. So nobody is counted as on one then.
+  claim if limits.no_breaks is some(rush) { result.has_no_break_in(rush) }
+  claim if limits.no_breaks is some(rush) {
+    every minute, each in result.minutes { each.breaks == 0 or not rush.covers(day.opens + minute) }
+  }
 
   // Every kept shift is there as many times as it was given, with its hours and any given breaks.
   claim result.kept == kept

@@ -21,9 +21,19 @@ pub Rush is FromText {
   }
 }
 
+// Whether it includes the minute that begins this long after a midnight.
+pub spec fn Rush.covers(self, minutes: Int) -> Bool {
+  time = minutes % day_minutes
+  if @from < @until { @from <= time < @until } else { time >= @from or time < @until }
+}
+
 // When it falls in the `minutes` that begin at the clock time `start`. The spans are counted from
 // that start, and are in order. There are two if it's on at the start, and comes around again.
 pub fn Rush.within(self, start: Minutes, minutes: Minutes) -> List<Span> {
+  claim every minute in 0..minutes {
+    result.any(span => span.covers(minute)) == @covers(start + minute)
+  }
+
   wait = (@from - start).floor_mod(day_minutes)
   next = Span { start: wait, end: wait + (@until - @from).floor_mod(day_minutes) }
   [next.moved(-day_minutes), next]

@@ -12,6 +12,7 @@ const seed = 1  // It's fixed, so the same input always gives the same plan.
 
 pub fn choose_shifts(rules: [ShiftRule], demand: Demand) -> List<Shift> {
   claim every shift in result { is_permitted(shift, rules, demand.open_minutes()) }
+  claim every shift in result { not shift.has_break_in(demand.rush) }
   claim every each in demand.kept { each.times_met(result) >= each.times_in(demand.kept) }
 
   problem = Problem(rules, demand)
