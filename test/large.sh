@@ -22,3 +22,8 @@ cmp saved.csv again.csv
 cut -d, -f1-3 saved.csv > hours.csv
 plan --keep hours.csv --keep-only --csv > again.csv
 cut -d, -f1-3 again.csv | cmp hours.csv -
+
+# It's covered with a rush too, and the chart shows nobody on a break then.
+plan --no-breaks 11:30-12:30 > report
+grep -E '^(11:[345]|12:[012]).*#' report > rush
+[ "$(grep -c b rush)" = 0 ]
