@@ -30,6 +30,7 @@ is the service with one fewer on the phones and nobody stepping in.
 | `--backlog N` | Tickets that are waiting at the start. The default is 0. |
 | `--max-people N` | Plan at most N shifts a day. The default is 100,000. |
 | `--max-backlog N` | Add hours until each day carries forward at most N tickets. |
+| `--no-breaks SPAN` | Nobody is on a break during this time, such as `10:00-11:00`. |
 | `--keep FILE` | Put the shifts in FILE in the plan, and add others around them. |
 | `--keep-only` | With `--keep`, add no shifts, even under `--max-backlog`. Breaks and ticket work are still placed. |
 | `--csv` | Print the shifts as CSV in place of the report, with the same exit code. |
@@ -37,6 +38,20 @@ is the service with one fewer on the phones and nobody stepping in.
 The exit code is 0 if the plan meets its targets, 1 if a period is understaffed or the backlog is over
 its limit, 2 for bad input, and 3 if the report couldn't be written. A closed pipe, as with `| head`,
 ends it by SIGPIPE.
+
+## No breaks in the rush
+
+    tmp/shift-shapes examples/monday.csv examples/desk.json --no-breaks 10:00-11:00
+
+A break may then end at 10:00 or start at 11:00, but has no minute in between. Ticket work may still
+fall in that time, and shifts may start and end in it. Give one span, of two different half hours from
+00:00 to 23:30. It goes by the clock on every day, and `23:30-00:30` passes midnight. Any part that's
+outside a day's opening hours has no effect on that day.
+
+It can cost hours: the example takes 16 shifts and 112 hours, up from 14 and 96. No shift is added
+whose break windows can't miss the span, so a long span can leave a day understaffed or over
+`--max-backlog`. A kept shift is refused if it has a break in the span, or blank breaks that can't miss
+it. So blank the `breaks` of a plan that was saved without the option.
 
 ## Starting from the shifts that you have
 
@@ -137,7 +152,7 @@ at 08:07 lets that day's breaks fall on any minute, and the example takes about 
   well, given the same opening backlog and `--max-backlog`. The proof leaves out one shortcut: that
   plan isn't looked for if the people allowed would be too few even working all day with no breaks.
 
-Those two promises about limits compare runs that keep the same shifts.
+Those two promises about limits compare runs with the same kept shifts and the same `--no-breaks`.
 
 **Where the proofs stop:** they start from what was read and end at the plan, before it's put into
 words. They don't say that a run ends, or that it ends without a panic. By Erlang C they mean
@@ -146,6 +161,8 @@ words. They don't say that a run ends, or that it ends without a panic. By Erlan
 **Checked on every run,** before a day's plan is printed:
 - Every shift has a permitted length, is within opening hours, and has all of its breaks, in order
   and within their windows. The check is proved to accept exactly those shifts.
+- No break has a minute in the span of `--no-breaks`, as it was read. The check is proved to catch
+  any that does, by the clock, whenever the day opens and even past midnight.
 - Nobody is on tickets while the phones are short.
 
 **Only tested:**
@@ -153,6 +170,7 @@ words. They don't say that a run ends, or that it ends without a panic. By Erlan
 - The search: that it covers the need where it can, and keeps the limits on people and backlog. On
   small days it's compared with trying every plan.
 - That `--keep-only` adds nothing, and how well blank breaks are placed.
+- That `--no-breaks` rules out, or refuses, only the shifts whose breaks can't miss its span.
 - That a plan printed by `--csv`, and given back by `--keep` and `--keep-only` with the same inputs,
   gives the same CSV and exit code.
 - That no step within a try keeps a plan with more empty minutes than one it had found.
