@@ -128,9 +128,8 @@ at 08:07 lets that day's breaks fall on any minute, and the example takes about 
 - In every minute, the count on the phones is exactly the people who are on shift and neither on a
   break nor on ticket work. The counts on breaks and on tickets are exact too.
 - In every minute, the need is the fewest people who meet the desk's target for that half hour's
-  calls, by Erlang C. A share meets the target if it's above 0 and no more than a billionth under it,
-  which leaves room for rounding at an exact tie. Those people always have more time than the calls
-  take, so calls never need nobody.
+  calls, by Erlang C. To allow for rounding, a billionth under the target still meets it. Those people
+  always have more time than the calls take, so any calls at all need at least one person.
 - Every minute with fewer on the phones than are needed is in the list of understaffed periods, just
   once, and every period in that list is real, with the right numbers.
 - In every half hour, tickets carried forward equal the previous backlog plus arrivals minus
@@ -144,21 +143,25 @@ at 08:07 lets that day's breaks fall on any minute, and the example takes about 
 - The first day opens with `--backlog`, and each later one with just what the day before closed with.
 - The exit code is 0 if no day has an understaffed minute or ends over `--max-backlog`, and otherwise 1.
 
-**Proved** of the search, by its own counts of who is working. That they fit the shifts is only tested.
-- When it chooses between two finished tries, it keeps one with the fewest empty minutes.
-- `--max-backlog` never leaves the phones shorter than the search leaves them without it. That goes
-  by 1 and then 2 in the order above, so the understaffed minutes can be more.
-- If a day's plan with no limits on people keeps all of them, the plan with them ranks at least as
-  well, given the same opening backlog and `--max-backlog`. The proof leaves out one shortcut: that
-  plan isn't looked for if the people allowed would be too few even working all day with no breaks.
+**Proved** of the search, by the scores that it gives to plans. It's only tested that those scores
+follow the order above, and are true of the printed shifts and the real need.
+- Its comparison of two finished plans always prefers the one with fewer empty minutes. That every
+  other step of the search does so too is only tested.
+- `--max-backlog` never makes the shortage on the phones worse, judged first by the empty minutes and
+  then by how thinly it's spread. There can still be more understaffed minutes, and lower service.
+- Limits on people don't make a day's plan worse if the plan without any already keeps them all, given
+  the same opening backlog and `--max-backlog`. To save time, the search skips that plan when it judges
+  that the limits are too tight for it. That judgment is only tested.
 
 Those two promises about limits compare runs with the same kept shifts and the same `--no-breaks`.
+Both rely on planning the day again with a limit taken off. Taking it off is only tested, and so is
+checking the new plan against the limits on people.
 
 **Where the proofs stop:** they start from what was read and end at the plan, before it's put into
 words. They don't say that a run ends, or that it ends without a panic. By Erlang C they mean
 `erlang_c` in [src/erlang.stet](src/erlang.stet), a recurrence in floating point.
 
-**Checked on every run,** before a day's plan is printed:
+**Checked on every run,** before a day's plan is printed. If a check failed, the run would panic.
 - Every shift has a permitted length, is within opening hours, and has all of its breaks, in order
   and within their windows. The check is proved to accept exactly those shifts.
 - No break has a minute in the span of `--no-breaks`, as it was read. The check is proved to catch
@@ -173,10 +176,8 @@ words. They don't say that a run ends, or that it ends without a panic. By Erlan
 - That `--no-breaks` rules out, or refuses, only the shifts whose breaks can't miss its span.
 - That a plan printed by `--csv`, and given back by `--keep` and `--keep-only` with the same inputs,
   gives the same CSV and exit code.
-- That no step within a try keeps a plan with more empty minutes than one it had found.
-- Taking the limits on people off a day, and checking that day's plan against them.
-- That the shortcut above never skips a plan that keeps the limits, and that adding a `--max-people`
-  that the plan keeps never makes it worse when the desk has its own `max_people`.
+- On a desk with its own `max_people`, that adding a `--max-people` which the plan already keeps never
+  makes it worse.
 - That spare time goes to tickets, and who is given them.
 - The printed service and the figures for one fewer person. Only the table of Erlang C figures that
   they're worked out from is proved.
