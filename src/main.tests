@@ -377,6 +377,30 @@ test "--keep-only needs --keep, which needs its file" with scenarios {
   })
 }
 
+test "an option that takes a value is refused if it's given twice" with scenarios {
+  (option, first, other) = each(
+    ("--keep", "early", "late"),
+    ("--max-people", "1", "5"),
+    ("--backlog", "0", "3"),
+    ("--max-backlog", "0", "9"),
+    ("--no-breaks", "10:00-11:00", "14:00-15:00"),
+  )
+  arguments =
+    "{option}{each(" ", "=")}{first} day desk {option}{each(" ", "=")}{each(other, first)}"
+  with_tool(() => {
+    for name in ["early", "late"] { write_file(name, "start,length\n09:00,1:30\n") }
+    expect run_command(arguments) == refused("{option} was given twice (see --help)")
+  })
+}
+
+test "a flag may be given twice, since nothing is lost" with scenarios {
+  with_tool(() => {
+    write_file("kept", "start,length\n09:00,1:30\n")
+    once = "day desk --keep kept --keep-only --csv"
+    expect run_command("{once} --keep-only --csv") == run_command(once)
+  })
+}
+
 fn calls_of(calls: [Int], opens: Int = 540) -> Text {
   day_of(calls.map(count => (F64(count), 0)), opens)
 }
