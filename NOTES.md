@@ -28,6 +28,8 @@
 12. A plan printed by `--csv`, and given back by `--keep` and `--keep-only` with the same inputs,
     gives the same CSV and exit code.
 13. No plan that's printed has a break in the time given to `--no-breaks`, even for a minute.
+14. No option's value is dropped without a word. An option that takes a value is refused if it's
+    given twice, however it's spelled and even if the values agree.
 
 ## Other rules
 - The answer target applies to every half hour, and not just to the day's average.
@@ -85,7 +87,7 @@
 - With `--keep`, every day's report counts its kept and added shifts, even if it keeps none.
 - `--csv` prints its header even if there are no shifts, and writes a day's name just as it was read.
 - `--no-breaks` takes one span of two different half hours, from 00:00 to 23:30. Anything else is
-  refused, and so is giving it twice, since one of the times would be lost.
+  refused.
 - That span goes by the clock on every day, and may pass midnight, so one day can meet it twice. A
   break may end as it starts, or start as it ends. What's outside a day's hours has no effect on it.
 - No shift is added whose breaks can't all miss that span, even if the day is then understaffed or

@@ -35,6 +35,9 @@ is the service with one fewer on the phones and nobody stepping in.
 | `--keep-only` | With `--keep`, add no shifts, even under `--max-backlog`. Breaks and ticket work are still placed. |
 | `--csv` | Print the shifts as CSV in place of the report, with the same exit code. |
 
+An option that takes a value is refused if it's given twice. To keep the shifts of two files, put them
+in one.
+
 The exit code is 0 if the plan meets its targets, 1 if a period is understaffed or the backlog is over
 its limit, 2 for bad input, and 3 if the report couldn't be written. A closed pipe, as with `| head`,
 ends it by SIGPIPE.

@@ -149,13 +149,7 @@ fn main() -> u8 {
     result == if on_target { 0 } else { 1 }
   }
 
-  options = cli.read<Options>("shift-shapes") catch e { return cli.report(e) }
-
-  // A repeated option keeps its last value, which here would allow breaks in a time that was given.
-  if Env.args().count(arg => arg.cut('=').0 == "--no-breaks") > 1 {
-    return report_error(2, "--no-breaks can only be given once")
-  }
-
+  options = cli.read<Options>("shift-shapes", reject_repeats: true) catch e { return cli.report(e) }
   meets_targets = run(options) catch failure {
     return match failure {
       :bad_input(message) => report_error(2, message)
