@@ -368,6 +368,21 @@ test "shifts that can't be kept are refused before any day is printed" with scen
   })
 }
 
+fn ignoring(columns: [Text]) -> Text {
+  columns.map(name => "shift-shapes: kept: the column \"{name}\" is ignored\n").join("")
+}
+
+test "a misnamed column of kept shifts is named, and not guessed at" with scenarios {
+  with_tool(() => {
+    day = calls_of([1, 1, 0, 1], 480)
+    kept = "start,length,break,count\n08:00,2:00,08:30-09:00,3\n"
+    expect run_keeping(day, two_hours(), kept, "--keep-only --csv") == CommandResult {
+      stdout: "{csv_header},08:00,2:00,1,09:00-09:30,\n",
+      stderr: ignoring(["break", "count"]),
+    }
+  })
+}
+
 test "--keep-only needs --keep, which needs its file" with scenarios {
   with_tool(() => {
     run = run_command("day desk --keep-only")
