@@ -383,6 +383,44 @@ test "a misnamed column of kept shifts is named, and not guessed at" with scenar
   })
 }
 
+// A heading is one of these with some letters cut off its end, and some added.
+const headings: List<Text> = ["day", "people", "breaks", "kind", "ticket_work", ""]
+
+type Letters = List<Few> where it.size <= 2
+
+data Heading { like: Few, cut: Few?, added: Letters }
+
+fn Heading.name(self) -> Text {
+  word = headings[@like % headings.size]
+  word.first_bytes(max(word.size - (@cut else 0), 0))
+    + @added.map(i => "aeiksty_1-"[i..=i]).join("")
+}
+
+// No column takes "?" as a value, so one that's read gets the file refused.
+test "each named column of kept shifts but ticket_work is either read or named, once" (
+  drawn: [Heading; 3],
+  is_padded: Bool,
+  is_csv: Bool,
+) with scenarios {
+  names = Set.of(drawn.map(heading => heading.name())).keys()
+  header = names.map(name => if is_padded { " {name.upper_ascii()} " } else { name }).join(",")
+  days = "day,time,calls,tickets\nMon,09:00,1,0\nMon,09:30,9,0\nTue,09:00,1,0\nTue,09:30,1,0\n"
+  options = if is_csv { "--keep-only --csv" } else { "--keep-only" }
+  with_tool(() => {
+    unread = names.filter(name => {
+      run_keeping(days, one_hour, "start,length,{name}\n09:00,1:00,?\n", options).exit_code != 2
+    })
+
+    plain = run_keeping(days, one_hour, "start,length\n" + "09:00,1:00\n".repeat(2), options)
+    row = "09:00,{names.map(name => if unread.has(name) { "?" } else { "" }).join(",")},1:00\n"
+    expect run_keeping(days, one_hour, "start,{header},length\n" + row.repeat(2), options)
+      == CommandResult {
+        ..plain,
+        stderr: ignoring(unread.filter(name => name != "ticket_work" and name != "")),
+      }
+  })
+}
+
 test "--keep-only needs --keep, which needs its file" with scenarios {
   with_tool(() => {
     run = run_command("day desk --keep-only")
