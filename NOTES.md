@@ -30,6 +30,8 @@
 13. No plan that's printed has a break in the time given to `--no-breaks`, even for a minute.
 14. No option's value is dropped without a word. An option that takes a value is refused if it's
     given twice, however it's spelled and even if the values agree.
+15. No named column of the kept file but `ticket_work` is ignored without being named on standard
+    error. That changes neither standard output nor the exit code.
 
 ## Other rules
 - The answer target applies to every half hour, and not just to the day's average.
@@ -81,6 +83,8 @@
   breaks and ticket work.
 - The kept file is read as the volumes are. A header alone keeps nothing. A file with no `start` and
   `length` in its header is refused, even an empty one.
+- Each ignored column of the kept file is named once, in lower case, even if a row is then refused.
+  What it was meant to be is never guessed. The volumes' extra columns aren't named.
 - A kept row that's malformed, names an unknown day, runs outside the hours of a day that it applies
   to or doesn't fit its kind is refused before any day is printed. So are kept shifts that alone
   exceed a limit on people, including the default `--max-people`.

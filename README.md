@@ -107,8 +107,9 @@ The backlog is carried from one day to the next.
 | `shifts` | Each has a `length` such as `"7:30"`, which includes its `breaks`, and may have a `max_people` for each day. |
 | `breaks` | In the order they're taken. Each has `minutes`, and an `earliest_start` and `latest_start` that are counted from the start of the shift. |
 
-**Kept shifts** are CSV, read as the volumes are. Only `start` and `length` are required, and extra
-columns, such as a saved plan's `ticket_work`, are ignored. A header alone keeps nothing.
+**Kept shifts** are CSV, read as the volumes are. Only `start` and `length` are required. Any
+column that isn't in this table is ignored, and is named on standard error unless it's a saved plan's
+`ticket_work` or has no name. A header alone keeps nothing.
 
 | Column | Meaning | If it's blank |
 |-|-|-|

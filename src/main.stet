@@ -64,9 +64,14 @@ fn run(options: Options) -> Bool {
   settings = desk.parse(desk_text) catch e { fail Failure.bad_input("{options.desk.text()}: {e}") }
   file = options.keep else return print_plans(settings, days, none, options)
   kept_text = read(file)
-  staff = roster.parse(
-    kept_text, settings.shifts, days, options.max_people, options.no_breaks,
-  ) catch e {
+  staff = {
+    // These come first, since a misnamed column may be why a row is refused.
+    for name in roster.ignored_columns(kept_text) {
+      Log.line(notice("{file.text()}: the column \"{name}\" is ignored"))
+    }
+
+    roster.parse(kept_text, settings.shifts, days, options.max_people, options.no_breaks)
+  } catch e {
     fail Failure.bad_input("{file.text()}: {e.message}")
   }
 
@@ -140,9 +145,7 @@ fn print_plans(settings: Desk, days: [Day], staff: Roster?, options: Options) ->
   meets_targets
 }
 
-fn report_error(exit_code: u8, message: Str) -> u8 {
-  io.report(exit_code, "shift-shapes: {system.unquoted_line(message)}")
-}
+fn notice(message: Str) -> LogLine { "shift-shapes: {system.unquoted_line(message)}" }
 
 fn main() -> u8 {
   claim every print_plans(_, _, _, _) returned on_target {
@@ -152,8 +155,8 @@ fn main() -> u8 {
   options = cli.read<Options>("shift-shapes", reject_repeats: true) catch e { return cli.report(e) }
   meets_targets = run(options) catch failure {
     return match failure {
-      :bad_input(message) => report_error(2, message)
-      :lost_output(message) => report_error(3, message)
+      :bad_input(message) => io.report(2, notice(message))
+      :lost_output(message) => io.report(3, notice(message))
     }
   }
 

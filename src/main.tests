@@ -309,7 +309,7 @@ test "--keep-only adds nothing for the phones or the backlog" with scenarios {
       "{two_hours()}, {one_hour}",
       kept,
       "--keep-only --backlog 2 --max-backlog 0",
-    ) == report_with(1, keep_only_report)
+    ) == CommandResult { ..report_with(1, keep_only_report), stderr: ignoring(["name"]) }
   })
 }
 
@@ -380,6 +380,17 @@ test "a misnamed column of kept shifts is named, and not guessed at" with scenar
       stdout: "{csv_header},08:00,2:00,1,09:00-09:30,\n",
       stderr: ignoring(["break", "count"]),
     }
+  })
+}
+
+test "an ignored column is named even if the file keeps nothing, or a row is refused"
+    with scenarios {
+  with_tool(() => {
+    day = calls_of([1, 1])
+    expect run_keeping(day, one_hour, "start,length,Note\n").stderr == ignoring(["note"])
+    refusal = refused("kept: line 2: no permitted shift has a length of 2:00")
+    expect run_keeping(day, one_hour, "start,length,note\n09:00,2:00,\n")
+      == CommandResult { ..refusal, stderr: ignoring(["note"]) + refusal.stderr }
   })
 }
 

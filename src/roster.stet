@@ -69,6 +69,24 @@ fn Roster.entries(self, day: Day) -> List<Entry> {
   found
 }
 
+// The named columns that `parse` doesn't read. A saved plan's `ticket_work` is left out, as that's
+// worked out again anyway.
+pub fn ignored_columns(text: Str) -> List<Text> {
+  expected = csv.column_names<Row>() + ["ticket_work", ""]
+  read_header(text).names.filter(name => not expected.has(name))
+}
+
+fn read_header(text: Str) -> csv.Reader {
+  reader = volumes.open_reader(text) catch e { fail Invalid { message: "{e}" } }
+
+  // Otherwise a shift with no header above it would pass for a header, and be lost.
+  if not reader.names.has("start") or not reader.names.has("length") {
+    fail Invalid { message: "line {reader.line}: the header needs the columns start and length" }
+  }
+
+  reader
+}
+
 // Returns each row with its line number.
 fn read_rows(text: Str) -> List<(Int, Row)> {
   options = csv.RecordOptions {
@@ -76,15 +94,8 @@ fn read_rows(text: Str) -> List<(Int, Row)> {
     trim_cells: true,
   }
 
-  var rows = List<(Int, Row)>()
+  var reader = read_header(text), rows = List<(Int, Row)>()
   {
-    var reader = volumes.open_reader(text)
-
-    // Otherwise a shift with no header above it would pass for a header, and be lost.
-    if not reader.names.has("start") or not reader.names.has("length") {
-      fail Invalid { message: "line {reader.line}: the header needs the columns start and length" }
-    }
-
     while volumes.next_row(edit reader) { rows.push((reader.line, reader.decode<Row>(options))) }
   } catch e {
     fail Invalid { message: "{e}" }
