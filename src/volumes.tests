@@ -32,11 +32,25 @@ test "a decimal comma is refused, since it can't be told from a thousands separa
   expect refusal("time;calls;tickets\n09:00;1,500;3") == "calls: must be a number, on line 2"
 }
 
-const doubtful_point = "line 2: calls like 1.500 may mean 1500 in a file with semicolons,"
-  + " so write thousands with no point, and round fractions to two decimals"
+fn doubtful_point(line: Int, separators: Str) -> Text {
+  "line {line}: calls like 1.500 may mean 1500 in a file with {separators},"
+    + " so write thousands with no point, and round fractions to two decimals"
+}
 
 test "a point that may mark thousands is refused, with what to do about it" {
-  expect refusal("time;calls;tickets\n09:00;12.125;3") == doubtful_point
+  expect refusal("time;calls;tickets\n09:00;12.125;3") == doubtful_point(2, "semicolons")
+}
+
+test "between tabs, thousands are refused too, but other fractions are read" {
+  busy = "time,calls,tickets\n09:00,950,0\n09:30,1.020,0\n10:00,1.100,0\n10:30,980,0\n"
+  expect refusal(busy.replace(",", "\t")) == doubtful_point(3, "tabs")
+  quiet = "time,calls,tickets\n09:00,1.5,0\n09:30,0.125,0\n10:00,4.75,0\n10:30,4.25,0\n"
+  expect parse(quiet.replace(",", "\t"))[0].periods.map(period => period.calls)
+    == [1.5, 0.125, 4.75, 4.25]
+}
+
+test "between commas, 1.500 is one and a half" {
+  expect parse("time,calls,tickets\n09:00,1.500,0")[0].periods[0].calls == 1.5
 }
 
 test "a half hour that's missing, repeated or out of order is refused" {
@@ -135,6 +149,7 @@ test "a fraction is read as it's written, or the manager is told how to write it
   text = "time,calls,tickets\n09:00,{calls},0".replace(",", separator)
   match refusal(text) {
     "accepted" => expect parse(text)[0].periods[0].calls == calls.to_float()
-    message => expect (separator, decimals.size, message) == (";", 3, doubtful_point)
+    message =>
+      expect (separator, decimals.size, message) == (";", 3, doubtful_point(2, "semicolons"))
   }
 }
