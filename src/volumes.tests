@@ -140,16 +140,28 @@ test "a cell that's left blank is refused, or changes no day's hours or volumes"
 type Whole = Int where 0 <= it <= 9999
 type Decimals = List<samples.Few> where 1 <= it.size <= 5
 
-test "a fraction is read as it's written, or the manager is told how to write it" (
+test "a fraction is read as it's written, unless its point may mark thousands" (
   whole: Whole,
   decimals: Decimals,
 ) {
-  separator = each(",", ";", "\t")
+  (separator, name) = each((",", "commas"), (";", "semicolons"), ("\t", "tabs"))
   calls = "{whole}.{decimals.map(digit => "{digit}").join("")}"
   text = "time,calls,tickets\n09:00,{calls},0".replace(",", separator)
-  match refusal(text) {
-    "accepted" => expect parse(text)[0].periods[0].calls == calls.to_float()
-    message =>
-      expect (separator, decimals.size, message) == (";", 3, doubtful_point(2, "semicolons"))
+  if separator != "," and 1 <= whole <= 999 and decimals.size == 3 {
+    expect refusal(text) == doubtful_point(2, name)
+  } else {
+    expect parse(text)[0].periods[0].calls == calls.to_float()
   }
+}
+
+test "however a number is spelled, it's read the same between tabs and semicolons" {
+  number = each("", "+", "-", "0")
+    + each("", "0", "1", "999", "1000")
+    + each("", ".", ",")
+    + each("", "0", "50", "000", "500", "5e1", "5000", "000.000")
+  cell = each(number, " {number} ", "\"{number}\"")
+  text = "time;calls;tickets\n09:00;{each("{cell};1", "1;{cell}")}"
+  with_tabs = text.replace(";", "\t")
+  expect refusal(with_tabs) == refusal(text).replace("semicolons", "tabs")
+  if refusal(text) == "accepted" { expect parse(with_tabs) == parse(text) }
 }
