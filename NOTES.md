@@ -32,6 +32,8 @@
     given twice, however it's spelled and even if the values agree.
 15. No named column of the kept file but `ticket_work` is ignored without being named on standard
     error. That changes neither standard output nor the exit code.
+16. Between tabs or semicolons, a number like 1.500, which may mean 1500, is never read as a
+    fraction. The same numbers are refused between both.
 
 ## Other rules
 - The answer target applies to every half hour, and not just to the day's average.
@@ -71,7 +73,7 @@
 - The same input always gives the same plan.
 - Volumes may be separated by commas, semicolons or tabs. Extra columns are ignored, but no two
   columns may have the same name.
-- Fractions take a point. Between semicolons, a number like 1.500 is refused, as it may mean 1500.
+- Fractions take a point. Between commas, 1.500 is one and a half.
 - An unknown name in the desk's file is refused.
 - A kept shift counts like any other: in the ranking, coverage, ticket work, "one fewer person",
   `--max-people` and its kind's `max_people`.

@@ -95,7 +95,8 @@ desk with few, long tickets,** where people can't really share the work.
 **Volumes** are CSV, as in [examples/monday.csv](examples/monday.csv), with a row for every half hour
 that the desk is open. The columns are `time`, `calls` (up to 10,000, and fractions such as 12.5 are
 fine) and `tickets` (up to 1,000,000). To plan several days, name each row's day in a `day` column.
-The backlog is carried from one day to the next.
+The backlog is carried from one day to the next. Between tabs or semicolons, a number like 1.500 is
+refused, since it may mean 1500.
 
 **The desk** is JSON, as in [examples/desk.json](examples/desk.json).
 

@@ -55,10 +55,11 @@ pub fn parse(text: Str) -> List<Day> {
 
 // Returns each row with its line number.
 fn read_rows(text: Str) -> List<(Int, Row)> {
+  separator = csv.guess_separator(text)
   var rows = List<(Int, Row)>()
   {
     var reader = open_reader(text)
-    while next_row(edit reader) { rows.push((reader.line, decode_row(reader))) }
+    while next_row(edit reader) { rows.push((reader.line, decode_row(reader, separator))) }
   } catch e {
     fail Invalid { message: "{e}" }
   }
@@ -82,16 +83,34 @@ pub fn next_row(edit reader: csv.Reader) -> Bool {
   false
 }
 
-fn decode_row(reader: csv.Reader) -> Row {
-  options = csv.RecordOptions { allow_missing: ["day"], trim_cells: true }
-  reader.decode<Row>(options) catch _ {
-    // If the point is the only trouble, the library's message is one for programmers.
-    _ = reader.decode<Row>(csv.RecordOptions { ..options, decimal_mark: :point })
+fn decode_row(reader: csv.Reader, separator: csv.Separator) -> Row {
+  options = csv.RecordOptions { allow_missing: ["day"], trim_cells: true, decimal_mark: :point }
+  row = reader.decode<Row>(options)
+
+  // Where 1.500 means 1500, the comma marks fractions, so spreadsheets put these between cells.
+  separators = match separator {
+    ';' => "semicolons"
+    '\t' => "tabs"
+    else => return row
+  }
+
+  if reader.get("calls") is some(calls) and may_mark_thousands(calls) {
     fail Invalid {
-      message: "line {reader.line}: calls like 1.500 may mean 1500 in a file with semicolons,"
+      message: "line {reader.line}: calls like 1.500 may mean 1500 in a file with {separators},"
         + " so write thousands with no point, and round fractions to two decimals",
     }
   }
+
+  row
+}
+
+data Number { value: F64 }
+Number is csv.Csv
+
+// For a valid number. The library only doubts a point between semicolons, so it's asked there.
+fn may_mark_thousands(number: Str) -> Bool {
+  _ = csv.decode<Number>("value\n{number}", ';') catch _ { return true }
+  false
 }
 
 // A missing row is refused, since treating it as a quiet half hour would hide a shortage.
