@@ -540,6 +540,47 @@ test "--no-breaks takes one span of two different half hours" with scenarios {
   })
 }
 
+// Plans one person from 08:00, with a break of 15 minutes and then lunch. Each window is its
+// earliest and latest start.
+fn run_with_lunch(
+  calls: [Int],
+  lunch: Int,
+  windows: [(Str, Str); 2],
+  options: Str,
+) -> CommandResult {
+  breaks = List.filled_by(2, i => {
+    "\{\"minutes\": {[15, lunch][i]}, \"earliest_start\": \"{windows[i].0}\","
+      + " \"latest_start\": \"{windows[i].1}\"}"
+  })
+
+  shift =
+    "\{\"length\": \"{clock.length_text(calls.size * 30)}\", \"breaks\": [{breaks.join(",")}]}"
+  write_file("volumes", calls_of(calls, 480))
+  write_file("settings", "{desk_json.replace(": 180", ": 240").cut('[').0}[{shift}]}")
+  run_command("volumes settings --max-people 1 {options}")
+}
+
+const quiet_lunch_report: [u8] = embed "../test/quiet_lunch_report.txt"
+
+test "a short break leaves the quiet time to lunch" with scenarios {
+  day = List.filled_by(16, period => Int(period / 2 != 4))
+  lunch: (Str, Str) = ("3:30", "5:30")
+  with_tool(() => {
+    report = run_with_lunch(day, 60, [("1:30", "4:00"), lunch], "--no-breaks 13:00-13:30").stdout
+    expect report.contains("\nUnderstaffed: 15 minutes\n") and report.contains(" 12:00-13:00  -\n")
+    expect run_with_lunch(day, 60, [("3:45", "4:00"), lunch], "--no-breaks 13:00-13:30 --csv")
+      == CommandResult { ..csv_of(",08:00,8:00,1,11:45-12:00 12:00-13:00,\n"), exit_code: 1 }
+  })
+}
+
+test "the report shows just the short break as understaffed" with scenarios {
+  with_tool(() => {
+    windows: [(Str, Str); 2] = [("1:45", "2:30"), ("2:00", "3:15")]
+    expect run_with_lunch([1, 1, 1, 1, 0, 1, 1, 1], 30, windows, "--no-breaks 10:30-11:00")
+      == report_with(1, quiet_lunch_report)
+  })
+}
+
 data Night { name: Text, periods: [(Few, Few); 5] }
 
 // The nights pass midnight. Their names are any text, with a number to tell them apart.
