@@ -1,5 +1,5 @@
 import ./desk { BreakRule }
-import ./samples { Kind, Kinds, rule, shift }
+import ./samples { Few, Kind, Kinds, Pauses, every_placing, rule, rule_with, shift }
 
 test "slots are as long as the rules allow" {
   expect Grid([rule(60, [])], 120).slot_minutes == 30
@@ -170,4 +170,39 @@ test "a rush rules out just the starts and the minutes that it has to" (
         == can_miss(permitted.breaks, also_then[timed.span.start..])
     }
   }
+}
+
+test "no other start or breaks are worth more, and a tie goes to the earliest" (
+  pauses: Pauses,
+  busy: [Few?; 2],
+  values: [Few; 28],
+) {
+  permitted = rule_with(pauses)
+  rush = Set.of(busy.filter_map(period => period))
+    .keys()
+    .sorted()
+    .map(period => Span { start: period * 30 + 30, end: period * 30 + 60 })
+  grid = Grid([permitted, rule(45, [])], 420, rush: rush)  // The second rule keeps slots at 15.
+  worth = Worth(28, slot => values[slot])
+  var best: Offer? = none
+  for start in grid.shapes[0].starts {
+    most = every_placing(permitted, start * 15, rush).min_by(one => -worked(one, values))
+      else panic("a start was kept whose breaks can't miss the rush")
+    expect grid.in_minutes(grid.shift(0, start, worth)) == most
+    if worked(most, values) > (best?.worth else 0) {
+      best = Offer { rule: 0, start, worth: worked(most, values) }
+    }
+  }
+
+  expect grid.best_offer(0, worth) == best
+}
+
+// The sum of the values of the quarter hours in which this person is working.
+fn worked(one: Shift, values: [Few]) -> Int {
+  var total = 0
+  for quarter, value in values {
+    if one.works_until(quarter * 15) is not none { total += value }
+  }
+
+  total
 }

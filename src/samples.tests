@@ -42,6 +42,45 @@ pub fn Kind.rule(self) -> ShiftRule {
 
 pub type Kinds = List<Kind> where 1 <= it.size <= 3
 
+// A break for tests to generate, in quarter hours. Its window usually overlaps the others'.
+pub data Pause { length: Few, opens: Few, slack: Few }
+
+pub type Pauses = List<Pause> where 1 <= it.size <= 3
+
+// A permitted shift with these breaks. It lasts 6:15 at most.
+pub fn rule_with(pauses: [Pause]) -> ShiftRule {
+  var breaks = List<(Int, Int, Int)>(), free_from = 0, length = 30
+  for pause in pauses {
+    (minutes, earliest) = (15 + pause.length % 3 * 15, 15 + pause.opens * 15)
+    latest = max(free_from, earliest) + pause.slack % 6 * 15
+    breaks.push((minutes, earliest, latest))
+    free_from = max(free_from, earliest) + minutes
+    length = max(length, latest + minutes + 15)
+  }
+
+  rule(length, breaks)
+}
+
+// Every way to work a shift from `start`, with its breaks on quarter hours and outside the rush.
+// The earliest come first.
+pub fn every_placing(permitted: ShiftRule, start: Int, rush: [Span]) -> List<Shift> {
+  var found: List<Shift> = [shift(start, start + permitted.length.minutes, [])]
+  for each in permitted.breaks {
+    var longer = List<Shift>()
+    for so_far in found {
+      for offset in each.earliest_start.minutes..=each.latest_start.minutes by 15 {
+        next = Span { start: start + offset, end: start + offset + each.minutes }
+        if so_far.breaks.any(taken => taken.end > next.start) { continue }
+        longer.push(Shift { ..so_far, breaks: so_far.breaks + [next] })
+      }
+    }
+
+    found = longer
+  }
+
+  found.filter(one => not one.has_break_in(rush))
+}
+
 // Calls take 3 minutes and tickets take 10. The target is 80% in 20 seconds.
 pub fn desk_with(rules: [ShiftRule]) -> Desk {
   Desk {

@@ -1,7 +1,7 @@
 import ./backlog { Backlog, Flow }
 import ./draft { Limits }
 import ./grid { Grid }
-import ./samples { Kind, Kinds, Staff, kept_shifts, rule, shift }
+import ./samples { Kind, Kinds, Pauses, Staff, every_placing, kept_shifts, rule, rule_with, shift }
 import ./shifts { Kept, Span }
 
 type Need = Int where 0 <= it <= 9
@@ -510,4 +510,37 @@ test "limits do no harm between runs with the same rush" (day: Workload, staff: 
   for index, edit each in rules { each.max_people = unlimited.count(one => one.rule == index) }
   expect might_keep_limits(looser, Problem(rules, total))
   expect rank(choose_shifts(rules, total), asked) <= rank(unlimited, asked)
+}
+
+fn expect_best_breaks(permitted: ShiftRule, asked: Demand) {
+  [added] = choose_shifts([permitted], asked) else return
+  Span { start, end } = added.span
+  least = every_placing(permitted, start, asked.rush).map(one => rank([one], asked)).sorted()[0]
+  expect rank([added], asked) == least
+  kept = choose_shifts([permitted], Demand { ..asked, kept: [hours(start, end)] })
+  expect rank(kept, asked) == least
+}
+
+test "on every small day, one person's breaks can't be placed better, added or kept" {
+  set_time_limit(120s)
+  rush = half_hour(each(2..=4))
+  for code in 0..3.pow(4) {
+    need = [Need(1)] + List.filled_by(4, period => Need(code / 3.pow(period) % 3)) + [Need(1)]
+    asked = Demand { ..demand(need, Limits { people: 1 }), rush: [rush] }
+    expect_best_breaks(rule(180, [(15, 45, 90), (30, 60, 135)]), asked)
+  }
+}
+
+test "whatever her windows and tickets, one person's breaks can't be placed better" (
+  pauses: Pauses,
+  periods: [(Need, Need); 13],
+  backlog: Need?,
+  busy: Need?,
+) {
+  set_time_limit(120s)
+  expect_best_breaks(rule_with(pauses), Demand {
+    ..demand(periods.map(each => Need(each.0 % 3)), Limits { people: 1, backlog }),
+    arrivals: periods.map(each => Size(each.1 % 3)),
+    rush: if busy is some(period) { [half_hour(period + 1)] } else { [] },
+  })
 }
