@@ -50,6 +50,8 @@
   plan is too.
 - A break's window has to leave some work before and after it. Two breaks may run back to back if
   their windows allow it.
+- A shift's breaks are placed together, so a short one doesn't take the quiet time that a long one
+  needs. An added shift's are placed as well as a kept one's.
 - Tickets get the quiet periods, and add shifts only under `--max-backlog`.
 - Tickets can be worked on from the start of the half hour in which they arrive.
 - Time on tickets is pooled, so several people can share one. Work on an unfinished ticket is kept

@@ -20,6 +20,11 @@ pub data Shape { length: Int, starts: List<Int>, windows: List<Window>, rush: Li
 
 pub data Window { length: Int, earliest: Int, latest: Int }
 
+fn Window.times(self) -> Int { @latest - @earliest + 1 }
+
+// How far into its window a break may start, if it has to be over by this time in the shift.
+fn Window.most_delay(self, over_by: Int) -> Int { min(over_by - @length, @latest) - @earliest }
+
 // The spans of `rush` are on half hours, and in order.
 pub fn Grid.new(
   rules: [ShiftRule],
@@ -62,7 +67,12 @@ fn shape_of(rule: ShiftRule, open_minutes: Int, rush: [Span], slot: Int) -> Shap
     latest: each.latest_start.minutes / slot,
   })
 
-  // Each window ends early enough to leave room for the next break.
+  // Each window starts late enough to leave room for the break before, and ends early enough for
+  // the next.
+  for i in 1..windows.size {
+    windows[i].earliest = max(windows[i].earliest, windows[i - 1].earliest + windows[i - 1].length)
+  }
+
   for i in reverse 1..windows.size {
     windows[i - 1].latest = min(windows[i - 1].latest, windows[i].latest - windows[i - 1].length)
   }
@@ -74,7 +84,7 @@ fn shape_of(rule: ShiftRule, open_minutes: Int, rush: [Span], slot: Int) -> Shap
     rush: rush.map(span => span_in_slots(span, slot)),
   }
 
-  Shape { ..shape, starts: starts.filter(start => shape.can_finish(start, 0, start)) }
+  Shape { ..shape, starts: starts.filter(start => shape.can_take_breaks(start)) }
 }
 
 // Whether a shift can take all of its breaks outside a rush that's counted from the shift's start.
@@ -93,22 +103,16 @@ fn Shape.next_clear(self, from: Int, length: Int) -> Int {
   time
 }
 
-// Whether a shift that has `taken` some of its breaks can take the others from `from` on.
-fn Shape.can_finish(self, start: Int, taken: Size, from: Int) -> Bool {
-  var free_from = from
-  for window in @windows[taken..] {
+// Whether a shift with this start can take all of its breaks outside the rush.
+fn Shape.can_take_breaks(self, start: Int) -> Bool {
+  var free_from = start
+  for window in @windows {
     time = @next_clear(max(free_from, start + window.earliest), window.length)
     if time > start + window.latest { return false }
     free_from = time + window.length
   }
 
   true
-}
-
-// Whether a break at this time in its window misses the rush, and lets the later ones miss it too.
-fn Shape.allows_break(self, start: Int, index: Size, time: Int) -> Bool {
-  length = @windows[index].length
-  @next_clear(time, length) == time and @can_finish(start, index + 1, time + length)
 }
 
 // What it's worth to have one more person working in each slot, kept as running totals.
@@ -127,47 +131,56 @@ pub fn Worth.of_shift(self, shift: Shift) -> Int {
     - shift.breaks.sum(span => @of(span.start, span.length()))
 }
 
-// Puts each break in turn where it loses the least, and returns what the shift is then worth.
-// The shift has to be one that can take them all.
-inline fn Shape.place_breaks(self, start: Int, worth: Worth, on_break: fn(Span)) -> Int {
-  // This is the search's inner loop, so a day with no rush gets a copy without that test.
-  if @rush.is_empty() { return @place_where(start, worth, (_, _) => true, on_break) }
-  @place_where(start, worth, (index, time) => @allows_break(start, index, time), on_break)
-}
+// Stands for the loss of breaks that can't miss the rush.
+const impossible = Int.max_value()
 
-fn Shape.place_where(
-  self,
-  start: Int,
-  worth: Worth,
-  is_allowed: fn(Size, Int) -> Bool,
-  on_break: fn(Span),
-) -> Int {
-  var total = worth.of(start, @length), free_from = start
+// Puts the breaks where together they lose least, and of such places, the earliest. The shift has
+// to be one that can take them all.
+fn Shape.place_breaks(self, start: Int, worth: Worth) -> List<Span> {
+  // `losses` has a row for each break, and a column for each delay in its window. An item is the
+  // least that the break and those before it can lose, if it starts by then.
+  widest = @windows.max_by(window => window.times()) else return []
+  width = widest.times()
+  var losses = List.filled(@windows.size * width, 0)
   for index, window in @windows {
-    var best = @next_clear(max(free_from, start + window.earliest), window.length)
-    var least = worth.of(best, window.length)
-    for time in best + 1..=start + window.latest {
-      lost = worth.of(time, window.length)
-      if lost < least and is_allowed(index, time) { (best, least) = (time, lost) }
-    }
+    var least = impossible
+    for delay in 0..window.times() {
+      offset = window.earliest + delay
+      var earlier = 0
+      if index > 0 {
+        earlier = losses[(index - 1) * width + @windows[index - 1].most_delay(offset)]
+      }
 
-    total -= least
-    free_from = best + window.length
-    on_break(Span { start: best, end: free_from })
+      if earlier < least and @next_clear(start + offset, window.length) == start + offset {
+        least = min(least, earlier + worth.of(start + offset, window.length))
+      }
+
+      losses[index * width + delay] = least
+    }
   }
 
-  total
+  // From the last break back, each takes the first time with the least loss that's left to it.
+  var breaks = List.filled(@windows.size, Span { start, end: start }), over_by = @length
+  for index, window in reverse @windows {
+    row = losses[index * width..][..=window.most_delay(over_by)]
+    offset = window.earliest + row.partition_point(lost => lost > row[row.size - 1])
+    breaks[index] = Span { start: start + offset, end: start + offset + window.length }
+    over_by = offset
+  }
+
+  breaks
 }
 
 pub data Offer { rule: Size, start: Int, worth: Int }
 
-// The best start for a shift of this rule, or none if it would be worth nothing.
+// The best start for a shift of this rule, or none if it would be worth nothing. Of equally good
+// starts, it's the earliest.
 pub fn Grid.best_offer(self, rule: Size, worth: Worth) -> Offer? {
   shape = @shapes[rule]
   var best = Offer { rule, start: 0, worth: 0 }
   for start in shape.starts {
     if worth.of(start, shape.length) <= best.worth { continue }  // Breaks only take away.
-    total = shape.place_breaks(start, worth, _ => {})
+    total = worth.of_shift(@shift(rule, start, worth))
     if total > best.worth { best = Offer { rule, start, worth: total } }
   }
 
@@ -175,8 +188,7 @@ pub fn Grid.best_offer(self, rule: Size, worth: Worth) -> Offer? {
 }
 
 pub fn Grid.shift(self, rule: Size, start: Int, worth: Worth) -> Shift {
-  var breaks = List<Span>()
-  _ = @shapes[rule].place_breaks(start, worth, span => breaks.push(span))
+  breaks = @shapes[rule].place_breaks(start, worth)
   Shift { rule, span: Span { start, end: start + @shapes[rule].length }, breaks }
 }
 
@@ -190,7 +202,7 @@ pub fn Grid.can_cover(self, slot: Size) -> Bool {
 pub fn Grid.could_work(self, shift: Shift, slot: Size) -> Bool {
   if not shift.span.covers(slot) { return false }
   worth = Worth(@slots, other => Int(other == slot))
-  @shapes[shift.rule].place_breaks(shift.span.start, worth, _ => {}) > 0
+  worth.of_shift(@shift(shift.rule, shift.span.start, worth)) > 0
 }
 
 // Breaks that weren't given begin as early as they can be.
