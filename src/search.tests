@@ -168,6 +168,25 @@ test "the plan without limits is ruled out just when the people are too few, by 
   expect might_keep_limits(problem.without_limits_on_people(), problem) == (people >= enough)
 }
 
+// The minutes of work that the phones and the backlog's limit ask for.
+fn minutes_asked(asked: Demand) -> Int {
+  tickets = asked.opening.tickets + asked.arrivals.sum()
+  over = if asked.limits.backlog is some(most) { max(tickets - most, 0) } else { 0 }
+  asked.need.sum() * 30 + over * asked.opening.handle_seconds / 60
+}
+
+test "no time goes into a plan that has more work than the limits have people for" (day: Workload) {
+  asked = day.demand()
+  most_each = day.rules()
+      .map(each => each.length.minutes - each.breaks.sum(taken => taken.minutes))
+      .max()
+    else panic("a desk has a kind of shift")
+  for people in 0..minutes_asked(asked).ceil_div(most_each) {
+    problem = Problem(day.rules(), asked.with_people(people))
+    expect not might_keep_limits(problem.without_limits_on_people(), problem)
+  }
+}
+
 test "hours are added for tickets only under a limit, and after the tickets arrive" {
   rules = [rule(60, [])]
   late_tickets = Demand { ..demand([1, 1, 0, 0]), arrivals: [0, 0, 12, 0] }  // Two hours of work.
