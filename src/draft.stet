@@ -76,39 +76,60 @@ pub fn Problem.without_limits_on_people(self) -> Problem {
   Problem { ..@without_total_limit(), people_by_rule: @people_by_rule.map(_ => none) }
 }
 
-// The most shifts that the limits have room for.
-pub fn Problem.most_people(self) -> Int {
-  var room: Int = @demand.limits.people
-  for rule, shape in @grid.shapes {
+// The most shifts that the limits have room for, and the most slots that those could work.
+pub data Room { people: Int, work: i128 }
+
+pub fn Problem.room(self) -> Room {
+  var room = Room { people: 0, work: 0 }
+  for rule in @grid.rules().sorted_by(rule => -@grid.shapes[rule].working_slots()) {
+    shape = @grid.shapes[rule]
+    left = @demand.limits.people - room.people
+
     // A rush can rule out every start of a kind but that of a kept shift.
     most = if shape.starts.is_empty() {
       @kept.count(shift => shift.rule == rule)
     } else {
-      @people_by_rule[rule] else room
+      @people_by_rule[rule] else left
     }
 
-    room -= min(most, room)
+    people = min(most, left)
+    room.people += people
+    room.work += i128(people) * shape.working_slots()
   }
 
-  @demand.limits.people - room
+  room
 }
 
-// Whether there'd be both room and use for another shift, even if this many people worked all day
-// without a break.
-pub fn Problem.wants_more_than(self, people: Int) -> Bool {
-  if people >= @demand.limits.people { return false }
+// Whether this problem's limits would allow another shift, and there'd be a use for it, after any
+// shifts that fit in `room`.
+pub fn Problem.wants_more_than(self, room: Room) -> Bool {
+  if room.people >= @demand.limits.people { return false }
   all_day = Draft {
     ..Draft(self),
-    working: List.filled(@grid.slots, people),
-    people_by_rule: @grid.shapes.map(_ => people),
+    working: List.filled(@grid.slots, room.people),
+    people_by_rule: @grid.shapes.map(_ => room.people),
   }
 
+  // Only the slots that another shift could work in count.
+  rules = @grid.rules().filter(rule => all_day.has_room(self, rule))
   excess = all_day.excess(self)
-  worth =
-    Worth(@grid.slots, slot => Int(excess.is_helped_at(slot) or all_day.short(self, slot) > 0))
-  any rule in 0..@grid.shapes.size {
-    all_day.has_room(self, rule) and @grid.best_offer(rule, worth) is not none
+  var work = 0
+  for slot in 0..@grid.slots {
+    if not @grid.can_cover_by(rules, slot) { continue }
+
+    // The people may be too few for this slot, even if they all worked all day without a break.
+    if excess.is_helped_at(slot) or all_day.short(self, slot) > 0 { return true }
+    work += @need[slot]
   }
+
+  // Or their hours may be too few for the day. A shift that ends at closing can help with any
+  // ticket.
+  if @grid.can_cover_by(rules, @grid.slots - 1) {
+    nobody = Draft { ..all_day, working: List.filled(@grid.slots, 0) }
+    work += nobody.excess(self).seconds.ceil_div(@grid.slot_minutes * 60)
+  }
+
+  work > room.work
 }
 
 // The same day, if it were enough to have one person on the phones whenever there are calls.

@@ -18,6 +18,8 @@ pub type Grid {
 // one may be added, and there may be none.
 pub data Shape { length: Int, starts: List<Int>, windows: List<Window>, rush: List<Span> }
 
+pub fn Shape.working_slots(self) -> Int { @length - @windows.sum(window => window.length) }
+
 pub data Window { length: Int, earliest: Int, latest: Int }
 
 fn Window.times(self) -> Int { @latest - @earliest + 1 }
@@ -193,10 +195,14 @@ pub fn Grid.shift(self, rule: Size, start: Int, worth: Worth) -> Shift {
 }
 
 // Whether any permitted shift could be working in this slot.
-pub fn Grid.can_cover(self, slot: Size) -> Bool {
+pub fn Grid.can_cover(self, slot: Size) -> Bool { @can_cover_by(@rules(), slot) }
+
+pub fn Grid.can_cover_by(self, rules: [Size], slot: Size) -> Bool {
   worth = Worth(@slots, other => Int(other == slot))
-  any rule in 0..@shapes.size { @best_offer(rule, worth) is not none }
+  rules.any(rule => @best_offer(rule, worth) is not none)
 }
+
+pub fn Grid.rules(self) -> List<Size> { List.filled_by(@shapes.size, rule => rule) }
 
 // Whether this shift's breaks could be moved so that it's working in this slot.
 pub fn Grid.could_work(self, shift: Shift, slot: Size) -> Bool {

@@ -106,7 +106,7 @@ fn best_within_limits(problem: Problem, plan: fn(Problem) -> Draft) -> Draft {
 // The search adds shifts for as long as there's room and use for one. So some plans are sure to
 // break the limits, and those can take far longer to find than one that keeps them.
 fn might_keep_limits(looser: Problem, problem: Problem) -> Bool {
-  not looser.wants_more_than(problem.most_people())
+  not looser.wants_more_than(problem.room())
 }
 
 fn better_within_limits(problem: Problem, take best: Draft, take other: Draft) -> Draft {

@@ -187,6 +187,20 @@ test "no time goes into a plan that has more work than the limits have people fo
   }
 }
 
+test "the hours that the limits have room for go by each kind's limit and breaks" {
+  people = each(3..=9)
+  var long = rule(120, [])
+  long.max_people = each(0, 1)
+  problem = Problem([rule(60, [(30, 15, 15)]), long], demand([2, 2, 2, 2], Limits { people }))
+  enough = if long.max_people == 0 { 8 } else { 5 }
+  expect might_keep_limits(problem.without_limits_on_people(), problem) == (people >= enough)
+}
+
+test "a limit on people may be as large as a number can be" {
+  asked = demand([1, 1], Limits { people: Int.max_value() })
+  expect choose_shifts([rule(60, [])], asked) == [shift(0, 60, [])]
+}
+
 test "hours are added for tickets only under a limit, and after the tickets arrive" {
   rules = [rule(60, [])]
   late_tickets = Demand { ..demand([1, 1, 0, 0]), arrivals: [0, 0, 12, 0] }  // Two hours of work.
