@@ -133,6 +133,35 @@ pub fn Worth.of_shift(self, shift: Shift) -> Int {
     - shift.breaks.sum(span => @of(span.start, span.length()))
 }
 
+// The least that's lost by a break of this length, if it starts in `times`.
+fn Worth.least(self, times: Span, length: Int) -> Int {
+  if times.length() <= 0 { return impossible }
+  before = @totals[times.start..times.end]
+  after = @totals[times.start + length..times.end + length]
+  var least = impossible
+  for i in 0..before.size { least = min(least, after[i] - before[i]) }
+  least
+}
+
+// The least that one break can lose outside the rush, wherever the others are.
+fn Shape.least_alone(self, start: Int, window: Window, worth: Worth) -> Int {
+  var times = Span { start: start + window.earliest, end: start + window.latest + 1 }
+  var least = impossible
+  for span in @rush {
+    before = Span { ..times, end: min(times.end, span.start - window.length + 1) }
+    least = min(least, worth.least(before, window.length))
+    times.start = max(times.start, span.end)
+  }
+
+  min(least, worth.least(times, window.length))
+}
+
+fn Shape.windows_overlap(self) -> Bool {
+  any i in 1..@windows.size {
+    @windows[i - 1].latest + @windows[i - 1].length > @windows[i].earliest
+  }
+}
+
 // Stands for the loss of breaks that can't miss the rush.
 const impossible = Int.max_value()
 
@@ -178,15 +207,36 @@ pub data Offer { rule: Size, start: Int, worth: Int }
 // The best start for a shift of this rule, or none if it would be worth nothing. Of equally good
 // starts, it's the earliest.
 pub fn Grid.best_offer(self, rule: Size, worth: Worth) -> Offer? {
+  // This is the search's inner loop. Placing breaks together is slow, and only matters if they'd
+  // get in each other's way, so first find the best start as if they never did.
+  hoped = try @best_above(0, rule, worth, bound => bound.worth)
+  if not @shapes[rule].windows_overlap() { return hoped }
+  real = @real_worth(hoped, worth)
+  if real == hoped.worth { return hoped }
+  @best_above(max(real - 1, 0), rule, worth, bound => @real_worth(bound, worth))
+}
+
+fn Grid.real_worth(self, offer: Offer, worth: Worth) -> Int {
+  worth.of_shift(@shift(offer.rule, offer.start, worth))
+}
+
+// The best offer that's worth more than `floor`, by `judge`. That's given each promising start,
+// with what it would be worth if every break had its own best time, and mustn't return more.
+fn Grid.best_above(self, floor: Int, rule: Size, worth: Worth, judge: fn(Offer) -> Int) -> Offer? {
   shape = @shapes[rule]
-  var best = Offer { rule, start: 0, worth: 0 }
+  var best = Offer { rule, start: 0, worth: floor }
   for start in shape.starts {
-    if worth.of(start, shape.length) <= best.worth { continue }  // Breaks only take away.
-    total = worth.of_shift(@shift(rule, start, worth))
+    var total = worth.of(start, shape.length)
+    for window in shape.windows {
+      if total <= best.worth { break }  // Breaks only take away.
+      total -= shape.least_alone(start, window, worth)
+    }
+
+    if total > best.worth { total = judge(Offer { rule, start, worth: total }) }
     if total > best.worth { best = Offer { rule, start, worth: total } }
   }
 
-  if best.worth > 0 { best } else { none }
+  if best.worth > floor { best } else { none }
 }
 
 pub fn Grid.shift(self, rule: Size, start: Int, worth: Worth) -> Shift {
