@@ -106,7 +106,7 @@ pub fn Problem.wants_more_than(self, room: Room) -> Bool {
   if room.people >= @demand.limits.people { return false }
   all_day = Draft {
     ..Draft(self),
-    working: List.filled(@grid.slots, room.people),
+    working: List.filled(@grid.slots, Size(room.people)),
     people_by_rule: @grid.shapes.map(_ => room.people),
   }
 
@@ -125,7 +125,7 @@ pub fn Problem.wants_more_than(self, room: Room) -> Bool {
   // Or their hours may be too few for the day. A shift that ends at closing can help with any
   // ticket.
   if @grid.can_cover_by(rules, @grid.slots - 1) {
-    nobody = Draft { ..all_day, working: List.filled(@grid.slots, 0) }
+    nobody = Draft { ..all_day, working: List.filled(@grid.slots, Size(0)) }
     work += nobody.excess(self).seconds.ceil_div(@grid.slot_minutes * 60)
   }
 
@@ -159,14 +159,14 @@ pub fn Cost.plus(self, shape: Shape) -> Cost {
 pub type Draft {
   pub readonly kept: List<Shift>,  // These stay in the problem's order.
   pub readonly added: List<Shift> = [],
-  pub readonly working: List<Int>,
-  pub readonly on_break: List<Int>,
+  pub readonly working: List<Size>,
+  pub readonly on_break: List<Size>,
   people_by_rule: List<Int>,
   scheduled_slots: Int = 0,
 }
 
 pub fn Draft.new(problem: Problem) -> Draft {
-  nobody = List.filled(problem.grid.slots, 0)
+  nobody = List.filled(problem.grid.slots, Size(0))
   var draft = Draft {
     kept: problem.kept,
     working: nobody,
@@ -225,13 +225,14 @@ pub fn Draft.undo(edit self, staying: Size, removed: [Shift]) {
 fn Draft.tally(edit self, shift: Shift, change: Int) {
   @people_by_rule[shift.rule] += change
   @scheduled_slots += change * shift.span.length()
-  for slot in shift.span.start..shift.span.end { @working[slot] += change }
+  var from = shift.span.start
   for span in shift.breaks {
-    for slot in span.start..span.end {
-      @working[slot] -= change
-      @on_break[slot] += change
-    }
+    for slot in from..span.start { @working[slot] += change }
+    for slot in span.start..span.end { @on_break[slot] += change }
+    from = span.end
   }
+
+  for slot in from..shift.span.end { @working[slot] += change }
 }
 
 pub fn Draft.short(self, problem: Problem, slot: Size) -> Int {

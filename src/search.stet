@@ -374,14 +374,16 @@ fn fill(edit draft: Draft, problem: Problem, weights: Weights, round: Round, edi
 fn weighted_worth(draft: Draft, problem: Problem, weights: Weights, edit rng: Rng) -> Worth {
   excess = draft.excess(problem)
   Worth(problem.grid.slots, slot => {
-    var value = if excess.is_helped_at(slot) { weights.tickets } else { 0 }
+    var value = weights.tickets
     if draft.short(problem, slot) > 0 {
       bonus = if draft.is_empty_at(problem, slot) { weights.empty } else { 0 }
       value = (draft.gain(problem, slot) + bonus) * weights.slots[slot]
+    } else if not excess.is_helped_at(slot) {
+      return 0
     }
 
     // The random part breaks ties, so that a round doesn't just put back what it took out.
-    if value > 0 { value * (64 + rng.below(16)) } else { 0 }
+    value * (64 + rng.below(16))
   })
 }
 
