@@ -1,9 +1,8 @@
 # Notes
 
 ## Open questions
-- Should `--no-breaks` refuse a kept shift that has to have a break in its time? Moving a given break
-  or dropping the shift would break rule 11, leaving out a break rule 2, and printing it rule 13. So
-  for now it's refused, and no plan is printed.
+- Should a number like 1.500 be refused between bars (`|`) too? Files with bars are read, though
+  nobody asked for that. For now it's one and a half there, as it is between commas.
 
 ## Rules that must always hold
 1. Someone who is on a break or on ticket work is never counted as being on the phones.
@@ -51,8 +50,9 @@
 - A break's window has to leave some work before and after it. Two breaks may run back to back if
   their windows allow it.
 - A shift's breaks are placed together, so a short one doesn't take the quiet time that a long one
-  needs. An added shift's are placed as well as a kept one's.
-- Tickets get the quiet periods, and add shifts only under `--max-backlog`.
+  needs. Added and kept shifts' breaks are placed in the same way.
+- Tickets get the quiet periods, and add shifts only under `--max-backlog`. That limit counts the
+  tickets that arrive in the last half hour too.
 - Tickets can be worked on from the start of the half hour in which they arrive.
 - Time on tickets is pooled, so several people can share one. Work on an unfinished ticket is kept
   for the next half hour or day.
@@ -71,7 +71,8 @@
 - Percentages are rounded down. The chart rounds calls to one decimal, so 0.04 calls show as 0, and
   still need someone.
 - Tight limits stay quick. The example with `--backlog 1000000000 --max-backlog 0 --max-people 20`
-  takes under a second.
+  takes under a second. A plan without the limits on people isn't searched for if it has more work
+  than they have hours for.
 - The same input always gives the same plan.
 - Volumes may be separated by commas, semicolons or tabs. Extra columns are ignored, but no two
   columns may have the same name.

@@ -90,6 +90,31 @@ once, so begin its days at a handover time.
 Time on tickets is pooled, so eight people finish a 4-hour ticket in half an hour. **That flatters a
 desk with few, long tickets,** where people can't really share the work.
 
+**A plan can have far more people than another with about the same hours,** since hours come first and
+the search isn't exact. One day got 21 shifts for 97:30 hours, where 13 would do it in 97:00. So before
+you hire by the count, try a lower `--max-people`, which may find the smaller plan.
+
+**Tickets that arrive just before closing can cost many hours under `--max-backlog`,** which counts
+them too. With 60 tickets at 17:30 and not 1, the example with `--max-backlog 0` takes 288 hours and
+not 104, since 12 hours of work have to fit in the last half hour. A higher limit lets them wait.
+
+## What makes a day slow
+
+The example takes a twentieth of a second. Each of these makes a day slower, and they multiply:
+- **Many shifts, long hours and many kinds of shift.** A desk that never closes and needs 170 people
+  takes about 1.5 seconds.
+- **Odd minutes.** The day is searched in the longest step that divides every length, break window and
+  kept time. Shifts of 7:36 in place of 8:00 make that 3 minutes and not 15, and that day then takes 4
+  seconds. One shift that's kept at 08:07 makes the example take about eight times as long.
+- **Limits that leave the day short,** of people on the phones or of time for `--max-backlog`. The
+  search then tries four times before it gives up. If the phones are short under `--max-backlog`, it
+  does all that again for the phones alone. With `--max-people 168 --max-backlog 0`, the 7:36 day takes
+  about 10 seconds.
+- **Limits on people that are enough, or nearly so,** including the desk's `max_people`. The day is then
+  searched without them too, which takes two or three times as long.
+
+Each day is planned by itself, so a week takes about seven times as long as a day.
+
 ## The files
 
 **Volumes** are CSV, as in [examples/monday.csv](examples/monday.csv), with a row for every half hour
@@ -123,7 +148,7 @@ column that isn't in this table is ignored, and is named on standard error unles
 
 A kept shift has to fit its kind and the opening hours, and counts toward `--max-people` and its
 kind's `max_people`. Breaks and ticket work keep to a step that divides the kept times. So one shift
-at 08:07 lets that day's breaks fall on any minute, and the example takes about seven times as long.
+at 08:07 lets that day's breaks fall on any minute.
 
 ## How far to trust it
 
@@ -177,7 +202,9 @@ words. They don't say that a run ends, or that it ends without a panic. By Erlan
 - That the recurrence agrees with the textbook's Erlang C formula.
 - The search: that it covers the need where it can, and keeps the limits on people and backlog. On
   small days it's compared with trying every plan.
-- That `--keep-only` adds nothing, and how well blank breaks are placed.
+- That `--keep-only` adds nothing.
+- How well breaks are placed. One person's are compared with trying every way, whether her shift is
+  added or kept.
 - That `--no-breaks` rules out, or refuses, only the shifts whose breaks can't miss its span.
 - That a plan printed by `--csv`, and given back by `--keep` and `--keep-only` with the same inputs,
   gives the same CSV and exit code.
@@ -186,15 +213,16 @@ words. They don't say that a run ends, or that it ends without a panic. By Erlan
 - That spare time goes to tickets, and who is given them.
 - The printed service and the figures for one fewer person. Only the table of Erlang C figures that
   they're worked out from is proved.
-- Reading the options and the files, and the exit codes 2 and 3.
+- Reading the options and the files, and the exit codes 2 and 3. That includes refusing a repeated
+  option or a number like 1.500, and naming the kept file's ignored columns.
 - Printing. The tests read the report back, for generated desks and days, and compare it with a plain
   model of the printed shifts.
 
 The search doesn't promise the best plan. It may use a few more hours than it has to. Under limits on
 people that the plan without them doesn't keep, it may also show a shortage, or even empty minutes,
-that another plan would avoid. So may `--keep-only` with blank breaks. Lowering a limit, or adding a
-`max_people` to other limits, can get a worse plan even if the plan before kept it. A day with limits
-on people is usually searched without them too, which takes two or three times as long.
+that another plan would avoid. So may `--keep-only` with blank breaks. If an understaffed plan has several
+people, keeping it with blank breaks can now and then ease its shortage a little. Lowering a
+limit, or adding a `max_people` to other limits, can get a worse plan even if the plan before kept it.
 
 Erlang C assumes that nobody hangs up and that no queue is left over from earlier, so take its figures
 as estimates, most of all during and just after an understaffed period.
