@@ -120,8 +120,11 @@ Each day is planned by itself, so a week takes about seven times as long as a da
 **Volumes** are CSV, as in [examples/monday.csv](examples/monday.csv), with a row for every half hour
 that the desk is open. The columns are `time`, `calls` (up to 10,000, and fractions such as 12.5 are
 fine) and `tickets` (up to 1,000,000). To plan several days, name each row's day in a `day` column.
-The backlog is carried from one day to the next. Between tabs or semicolons, a number like 1.500 is
-refused, since it may mean 1500.
+The backlog is carried from one day to the next.
+
+Cells may be separated by commas, semicolons, tabs or bars (`|`). Fractions take a point, so **write
+thousands with no point,** as in 1500. Between commas or bars, 1.500 is one and a half. Between tabs or
+semicolons, a number like 1.500 is refused, since it may mean 1500.
 
 **The desk** is JSON, as in [examples/desk.json](examples/desk.json).
 

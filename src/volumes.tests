@@ -49,8 +49,9 @@ test "between tabs, thousands are refused too, but other fractions are read" {
     == [1.5, 0.125, 4.75, 4.25]
 }
 
-test "between commas, 1.500 is one and a half" {
-  expect parse("time,calls,tickets\n09:00,1.500,0")[0].periods[0].calls == 1.5
+test "between commas or bars, 1.500 is one and a half" {
+  text = "time,calls,tickets\n09:00,1.500,0".replace(",", each(",", "|"))
+  expect parse(text)[0].periods[0].calls == 1.5
 }
 
 test "a half hour that's missing, repeated or out of order is refused" {
