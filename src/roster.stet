@@ -4,8 +4,9 @@ import ./clock { day_minutes, length_text }
 import ./desk { Hours, People, ShiftRule }
 import ./grid
 import ./rush { Rush }
+import ./sheet { Invalid, Sheet }
 import ./shifts { Kept, Shift, Span }
-import ./volumes { Day, Invalid }
+import ./volumes { Day }
 
 // The file's rows, by the day that they name. Those for every day are under "".
 pub type Roster { by_day: Map<Text, List<Entry>> }
@@ -35,7 +36,7 @@ pub fn parse(
 ) -> Roster {
   positions = Map.of(List.filled_by(days.size, index => index), index => (days[index].name, index))
   var roster = Roster { by_day: Map() }
-  for (line, row) in read_rows(text) {
+  for (line, row) in open(text).rows(decode_row) {
     {
       entry = Entry { shift: row.shift(rules), people: row.people else 1 }
       if row.day.is_empty() {
@@ -73,35 +74,27 @@ fn Roster.entries(self, day: Day) -> List<Entry> {
 // worked out again anyway.
 pub fn ignored_columns(text: Str) -> List<Text> {
   expected = csv.column_names<Row>() + ["ticket_work", ""]
-  read_header(text).names.filter(name => not expected.has(name))
+  open(text).columns().filter(name => not expected.has(name))
 }
 
-fn read_header(text: Str) -> csv.Reader {
-  reader = volumes.open_reader(text) catch e { fail Invalid { message: "{e}" } }
+fn open(text: Str) -> Sheet {
+  file = Sheet(text)
 
   // Otherwise a shift with no header above it would pass for a header, and be lost.
-  if not reader.names.has("start") or not reader.names.has("length") {
-    fail Invalid { message: "line {reader.line}: the header needs the columns start and length" }
+  if not file.columns().has("start") or not file.columns().has("length") {
+    fail Invalid {
+      message: "line {file.header_line()}: the header needs the columns start and length",
+    }
   }
 
-  reader
+  file
 }
 
-// Returns each row with its line number.
-fn read_rows(text: Str) -> List<(Int, Row)> {
-  options = csv.RecordOptions {
+fn decode_row(reader: csv.Reader) -> Row {
+  reader.decode<Row>(csv.RecordOptions {
     allow_missing: ["day", "people", "breaks", "kind"],
     trim_cells: true,
-  }
-
-  var reader = read_header(text), rows = List<(Int, Row)>()
-  {
-    while volumes.next_row(edit reader) { rows.push((reader.line, reader.decode<Row>(options))) }
-  } catch e {
-    fail Invalid { message: "{e}" }
-  }
-
-  rows
+  })
 }
 
 fn Row.shift(self, rules: [ShiftRule]) -> Kept {

@@ -1,6 +1,7 @@
 // Reads the CSV file of calls and tickets by half hour.
 import csv
 import ./clock { Minutes, day_minutes, period_minutes }
+import ./sheet { Invalid, Sheet }
 
 // Calls may have a fraction, since a forecast is often an average of past weeks.
 pub type Calls = F64 where 0.0 <= it <= 10_000.0, "must be 0 to 10000"
@@ -20,18 +21,14 @@ pub fn Day.arrivals(self) -> List<Size> { @periods.map(period => Size(period.tic
 // What the clock shows this many minutes after the desk opens.
 pub fn Day.time(self, minute: Int) -> Text { clock.time_text(@opens + minute) }
 
-pub data Invalid { message: Text }
-
-Invalid is Shown {
-  fn text(self) -> Text { @message }
-}
-
 data Row { day: Text = "", time: Text, calls: Calls, tickets: Arrivals }
 Row is csv.Csv
 
 pub fn parse(text: Str) -> List<Day> {
+  file = Sheet(text)
+  separator = file.separator
   var days = List<Day>(), names = Set<Text>()
-  for (line, row) in read_rows(text) {
+  for (line, row) in file.rows(reader => decode_row(reader, separator)) {
     time = clock.parse_half_hour(row.time)
       else fail Invalid { message: "line {line}: time must be a half hour, like 09:00 or 14:30" }
     if days.first() is some(first) and first.name.is_empty() != row.day.is_empty() {
@@ -51,36 +48,6 @@ pub fn parse(text: Str) -> List<Day> {
 
   if days.is_empty() { fail Invalid { message: "there are no half hours to plan" } }
   days
-}
-
-// Returns each row with its line number.
-fn read_rows(text: Str) -> List<(Int, Row)> {
-  separator = csv.guess_separator(text)
-  var rows = List<(Int, Row)>()
-  {
-    var reader = open_reader(text)
-    while next_row(edit reader) { rows.push((reader.line, decode_row(reader, separator))) }
-  } catch e {
-    fail Invalid { message: "{e}" }
-  }
-
-  rows
-}
-
-// Takes a spreadsheet's export as it is. The kept shifts are read this way too.
-pub fn open_reader(text: Str) -> csv.Reader {
-  var reader = csv.named_reader(text, csv.guess_separator(text))
-  reader.rename_columns(name => name.trim().lower_ascii())
-  reader
-}
-
-// Moves to the next row that isn't blank, and returns whether there is one.
-pub fn next_row(edit reader: csv.Reader) -> Bool {
-  while reader.next() {
-    if not reader.row.all(cell => cell.is_blank()) { return true }
-  }
-
-  false
 }
 
 fn decode_row(reader: csv.Reader, separator: csv.Separator) -> Row {
