@@ -71,13 +71,12 @@ fn decode_row(reader: csv.Reader, separator: csv.Separator) -> Row {
   row
 }
 
-data Number { value: F64 }
-Number is csv.Csv
-
-// For a valid number. The library only doubts a point between semicolons, so it's asked there.
+// Whether a valid number is shaped like 1.500 or 12.125. After any sign, it has one to three digits
+// that don't begin with 0, a point and exactly three more characters.
 fn may_mark_thousands(number: Str) -> Bool {
-  _ = csv.decode<Number>("value\n{number}", ';') catch _ { return true }
-  false
+  (whole, some(fraction)) =
+    number.trim().trim_prefix("+").trim_prefix("-").cut('.') else return false
+  1 <= whole.size <= 3 and not whole.starts_with("0") and fraction.size == 3
 }
 
 // A missing row is refused, since treating it as a quiet half hour would hide a shortage.

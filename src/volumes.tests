@@ -166,3 +166,15 @@ test "however a number is spelled, it's read the same between tabs and semicolon
   expect refusal(with_tabs) == refusal(text).replace("semicolons", "tabs")
   if refusal(text) == "accepted" { expect parse(with_tabs) == parse(text) }
 }
+
+data Number { value: F64 }
+Number is csv.Csv
+
+test "the numbers that may mark thousands are those that the library doubts between semicolons" {
+  number = each("", " ", "+", "-")
+    + each("", "0", "1", "01", "12", "999", "1000")
+    + each("5", ".5", ".50", ".000", ".500", ".500 ", ".5000", ".5e1", ".500e0")
+  var is_doubted = false
+  _ = csv.decode<Number>("value\n{number}", ';') catch _ { is_doubted = true }
+  expect may_mark_thousands(number) == is_doubted
+}
