@@ -28,6 +28,11 @@ pub fn length_text(minutes: Int) -> Text { "{minutes / 60}:{(minutes % 60).zero_
 // Writes what a clock shows this long after a midnight, as in 07:30.
 pub fn time_text(minutes: Int) -> Text { length_text(minutes % day_minutes).pad_start(5, '0') }
 
+// Writes the time between two of those, as in 10:00-11:00.
+pub fn span_text(from: Int, until: Int) -> Text { "{time_text(from)}-{time_text(until)}" }
+
+expect span_text(1410, 1470) == "23:30-00:30"
+
 test "a length and a time read back" (minutes: Minutes) {
   expect parse(length_text(minutes)) == minutes
   expect parse(time_text(minutes)) == minutes % day_minutes

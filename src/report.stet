@@ -43,10 +43,8 @@ pub fn csv_rows(plan: Plan) -> Text {
   writer.take_text()
 }
 
-fn times(plan: Plan, span: Span) -> Text { "{plan.day.time(span.start)}-{plan.day.time(span.end)}" }
-
 fn joined_times(plan: Plan, spans: [Span]) -> Text {
-  spans.map(span => times(plan, span)).join(" ")
+  spans.map(span => plan.day.times(span)).join(" ")
 }
 
 fn list_of_times(plan: Plan, spans: [Span]) -> Text {
@@ -58,7 +56,7 @@ fn summary(desk: Desk, plan: Plan) -> Text {
   scheduled = length_text(plan.duties.sum(duty => duty.shift.span.length()))
   short = plan.shortfalls.sum(shortfall => shortfall.span.length())
   """
-    == {name}, {times(plan, Span { start: 0, end: plan.minutes.size })} ==
+    == {name}, {plan.day.opening_hours()} ==
     Shifts: {plan.duties.size}, for {scheduled} hours in all{kept_summary(plan)}
     Service: {service_summary(desk, plan)}
     Understaffed: {if short == 0 { "never" } else { short.with_noun("minute", "minutes") }}
@@ -104,7 +102,7 @@ fn patterns(desk: Desk, plan: Plan) -> Text {
   var rows: List<List<Text>> = [["Hours", "Length", "People"]]
   if plan.kept is not none { rows[0].push("Kept") }
   for span, duties in plan.duties.group_by(duty => duty.shift.span) {
-    var row: List<Text> = [times(plan, span), length_text(span.length()), "{duties.size}"]
+    var row: List<Text> = [plan.day.times(span), length_text(span.length()), "{duties.size}"]
     if plan.kept is some(kept) { row.push("{kept.count(shift => shift.span == span)}") }
     rows.push(row)
   }
@@ -118,7 +116,7 @@ fn timetable(plan: Plan) -> Text {
   for index, duty in plan.duties {
     rows.push([
       "{index + 1}",
-      times(plan, duty.shift.span),
+      plan.day.times(duty.shift.span),
       list_of_times(plan, duty.shift.breaks),
       list_of_times(plan, duty.ticket_work),
     ])
@@ -131,7 +129,12 @@ fn understaffed(plan: Plan) -> Text {
   if plan.shortfalls.is_empty() { return "" }
   var rows: List<List<Text>> = [["Time", "Need", "Phones", "Short"]]
   for each in plan.shortfalls {
-    rows.push([times(plan, each.span), "{each.need}", "{each.phones}", "{each.need - each.phones}"])
+    rows.push([
+      plan.day.times(each.span),
+      "{each.need}",
+      "{each.phones}",
+      "{each.need - each.phones}",
+    ])
   }
 
   "Understaffed periods\n" + format_table(rows, [:left, :right, :right, :right])
@@ -157,7 +160,7 @@ fn one_fewer(plan: Plan, absences: [Absence]) -> Text {
     worst = alike.max_by(each => (each.late_calls, each.tickets_carried))
       else panic("a group isn't empty")
     rows.push([
-      times(plan, span),
+      plan.day.times(span),
       "{worst.duty + 1}",
       percent(plan.service.overall(worst.late_calls)),
       (worst.late_calls - late_as_planned).to_fixed(1),

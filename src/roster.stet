@@ -168,8 +168,7 @@ fn Entry.check_hours(self, day: Day) {
   span = @shift_on(day).span
   if span.end <= day.minutes() { return }
   fail Invalid {
-    message: "{day.time(span.start)}-{day.time(span.end)} runs outside the opening hours"
-      + "{on_day(day)}, {day.time(0)}-{day.time(day.minutes())}",
+    message: "{day.times(span)} runs outside the opening hours{on_day(day)}, {day.opening_hours()}",
   }
 }
 
@@ -181,7 +180,7 @@ fn Entry.check_breaks(self, rule: ShiftRule, no_breaks: Rush) {
     clash =
       given.first_where(taken => rush.any(span => span.moved(start).overlaps(taken))) else return
     fail Invalid {
-      message: "the break at {clock.time_text(clash.start)}-{clock.time_text(clash.end)}"
+      message: "the break at {clock.span_text(clash.start, clash.end)}"
         + " overlaps --no-breaks {no_breaks}",
     }
   }

@@ -7,7 +7,7 @@ pub data Rush { from: Minutes, until: Minutes }
   where from < day_minutes, until < day_minutes, from != until
 
 pub Rush is Shown {
-  fn text(self) -> Text { "{clock.time_text(@from)}-{clock.time_text(@until)}" }
+  fn text(self) -> Text { clock.span_text(@from, @until) }
 }
 
 pub Rush is FromText {

@@ -2,6 +2,7 @@
 import csv
 import ./clock { Minutes, day_minutes, period_minutes }
 import ./sheet { Invalid, Sheet }
+import ./shifts { Span }
 
 // Calls may have a fraction, since a forecast is often an average of past weeks.
 pub type Calls = F64 where 0.0 <= it <= 10_000.0, "must be 0 to 10000"
@@ -20,6 +21,13 @@ pub fn Day.arrivals(self) -> List<Size> { @periods.map(period => Size(period.tic
 
 // What the clock shows this many minutes after the desk opens.
 pub fn Day.time(self, minute: Int) -> Text { clock.time_text(@opens + minute) }
+
+// The clock times of a span that's counted from the desk's opening, as in 10:00-11:00.
+pub fn Day.times(self, span: Span) -> Text {
+  clock.span_text(@opens + span.start, @opens + span.end)
+}
+
+pub fn Day.opening_hours(self) -> Text { @times(Span { start: 0, end: @minutes() }) }
 
 data Row { day: Text = "", time: Text, calls: Calls, tickets: Arrivals }
 Row is csv.Csv
