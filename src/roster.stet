@@ -12,7 +12,7 @@ import ./volumes { Day }
 pub type Roster { by_day: Map<Text, List<Entry>> }
 
 // A row may apply to days that open at different times, so its times are counted from midnight.
-data Entry { shift: Kept, people: Count }
+data Entry { rule: Size, span: Span, breaks: List<Span>?, people: Count }
 
 type Count = Int where it >= 1
 
@@ -38,7 +38,7 @@ pub fn parse(
   var roster = Roster { by_day: Map() }
   for (line, row) in open(text).rows(decode_row) {
     {
-      entry = Entry { shift: row.shift(rules), people: row.people else 1 }
+      entry = row.entry(rules)
       if row.day.is_empty() {
         for day in days { entry.check_hours(day) }
       } else {
@@ -47,7 +47,7 @@ pub fn parse(
         entry.check_hours(days[index])
       }
 
-      if no_breaks is some(rush) { entry.check_breaks(rules[entry.shift.rule], rush) }
+      if no_breaks is some(rush) { entry.check_breaks(rules[entry.rule], rush) }
       roster.by_day.get_or_insert(row.day, []).push(entry)
     } catch e {
       fail Invalid { message: "line {line}: {e.message}" }
@@ -97,7 +97,7 @@ fn decode_row(reader: csv.Reader) -> Row {
   })
 }
 
-fn Row.shift(self, rules: [ShiftRule]) -> Kept {
+fn Row.entry(self, rules: [ShiftRule]) -> Entry {
   start = next_time(@start, 0) else fail Invalid { message: "start must be a time, like 08:15" }
   span = Span { start, end: start + @length.minutes }
   breaks = if @breaks.is_blank() { none } else { some(parse_breaks(@breaks, start)) }
@@ -108,11 +108,13 @@ fn Row.shift(self, rules: [ShiftRule]) -> Kept {
   var misfits = List<Text>()
   for index, rule in rules {
     if rule.length != @length or (@kind is some(kind) and kind != index + 1) { continue }
+
+    // The opening hours are checked later, so take a day from midnight to the end of this shift.
     if breaks is some(given)
         and not Shift { rule: index, span, breaks: copy given }.follows(rules, span.end) {
       misfits.push("kind {index + 1}, which has {breaks_wanted(rule, start)}")
     } else {
-      return Kept { rule: index, span, breaks }
+      return Entry { rule: index, span, breaks, people: @people else 1 }
     }
   }
 
@@ -156,11 +158,11 @@ fn next_time(text: Str, from: Int) -> Int? {
 
 // The same shift, with its times counted from this day's opening.
 fn Entry.shift_on(self, day: Day) -> Kept {
-  change = (@shift.span.start - day.opens).floor_mod(day_minutes) - @shift.span.start
+  change = (@span.start - day.opens).floor_mod(day_minutes) - @span.start
   Kept {
-    rule: @shift.rule,
-    span: @shift.span.moved(change),
-    breaks: @shift.breaks.map(given => given.map(span => span.moved(change))),
+    rule: @rule,
+    span: @span.moved(change),
+    breaks: @breaks.map(given => given.map(span => span.moved(change))),
   }
 }
 
@@ -174,9 +176,9 @@ fn Entry.check_hours(self, day: Day) {
 
 // A kept shift can't be dropped, and its given breaks can't move, so no plan could have such a row.
 fn Entry.check_breaks(self, rule: ShiftRule, no_breaks: Rush) {
-  start = @shift.span.start
+  start = @span.start
   rush = no_breaks.within(start, rule.length.minutes)
-  if @shift.breaks is some(given) {
+  if @breaks is some(given) {
     clash =
       given.first_where(taken => rush.any(span => span.moved(start).overlaps(taken))) else return
     fail Invalid {
@@ -187,7 +189,7 @@ fn Entry.check_breaks(self, rule: ShiftRule, no_breaks: Rush) {
 
   if grid.can_miss_rush(rule, rush) { return }
   fail Invalid {
-    message: "--no-breaks {no_breaks} leaves no room for the breaks of kind {@shift.rule + 1},"
+    message: "--no-breaks {no_breaks} leaves no room for the breaks of kind {@rule + 1},"
       + " which has {breaks_wanted(rule, start)}",
   }
 }
@@ -195,7 +197,7 @@ fn Entry.check_breaks(self, rule: ShiftRule, no_breaks: Rush) {
 // It adds up rows, and not people, so that a huge count is refused before it takes any memory.
 fn Roster.check_limits(self, day: Day, rules: [ShiftRule], max_people: People) {
   var by_rule = rules.map(_ => i128(0))
-  for entry in @entries(day) { by_rule[entry.shift.rule] += entry.people }
+  for entry in @entries(day) { by_rule[entry.rule] += entry.people }
   for index, people in by_rule {
     if rules[index].max_people is some(most) and people > most {
       fail Invalid {

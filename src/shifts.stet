@@ -1,7 +1,8 @@
-// A shift, and what makes one permitted. Times are minutes since the desk opened.
+// A shift, and what makes one permitted.
 import ./desk { BreakRule, ShiftRule }
 
-// The time from `start` up to, but not including, `end`.
+// The time from `start` up to, but not including, `end`. Whatever holds one gives its unit, and
+// when it's counted from.
 pub data Span { start: Int, end: Int }
 
 pub fn Span.covers(self, time: Int) -> Bool { @start <= time < @end }
@@ -12,10 +13,12 @@ pub fn Span.length(self) -> Int { @end - @start }
 
 pub fn Span.moved(self, change: Int) -> Span { Span { start: @start + change, end: @end + change } }
 
-// `rule` is a position in the desk's list of permitted shifts.
+// `rule` is a position in the desk's list of permitted shifts. Times are minutes since the desk
+// opened, except in the search, which counts them in a Grid's slots until `Grid.in_minutes`.
 pub data Shift { rule: Size, span: Span, breaks: List<Span> }
 
-// A shift that has to be in the plan. If `breaks` is none, the search places them.
+// A shift that has to be in the plan, always in minutes since the desk opened. If `breaks` is none,
+// the search places them.
 pub data Kept { rule: Size, span: Span, breaks: List<Span>? }
 
 // Whether a shift of this rule, with these hours and breaks, is what was asked for.
