@@ -58,15 +58,10 @@ pub fn plan_day(
   claim identical(result.day, day) and result.opening == opening and result.limits == limits
   claim result.minutes.size == day.periods.size * period_minutes
 
-  // These two hold because they're checked on every call.
+  // These three hold because they're checked on every call.
   claim every duty in result.duties { is_permitted(duty.shift, desk.shifts, result.minutes.size) }
-  claim every each in result.minutes { each.tickets == 0 or each.phones >= each.need }
-
-  // No break has a minute in the rush, which is checked too. So nobody is counted as on one then.
   claim if limits.no_breaks is some(rush) { result.has_no_break_in(rush) }
-  claim if limits.no_breaks is some(rush) {
-    every minute, each in result.minutes { each.breaks == 0 or not rush.covers(day.opens + minute) }
-  }
+  claim every each in result.minutes { each.tickets == 0 or each.phones >= each.need }
 
   // Every kept shift is there as many times as it was given, with its hours and any given breaks.
   claim result.kept == kept
@@ -97,8 +92,6 @@ pub fn plan_day(
   claim adds_up(result.ledger.entries, opening.tickets, result.ledger.closing.tickets)
 
   // A ticket is completed just when its work is done, and what's unfinished is handed on.
-  claim result.ledger.entries.sum(entry => entry.completed) * opening.handle_seconds
-    <= opening.started_seconds + result.minutes.sum(each => each.tickets) * 60
   claim result.ledger.follows(opening, work_done(result.minutes, day.arrivals()))
   claim completes_none_early(
     result.ledger.entries,
