@@ -3,11 +3,11 @@ import ./backlog { Backlog }
 import ./clock { period_minutes }
 import ./desk { People, ShiftRule }
 import ./grid { Grid, Shape, Worth }
-import ./rush { Rush }
 import ./shifts { Kept, Shift, Span }
 
-// By half hour, the people who have to be on the phones and the tickets that arrive. The kept
-// shifts are still in minutes, and so is `rush`, which is when `no_breaks` falls on this day.
+// By half hour, the people who have to be on the phones and the tickets that arrive. Nobody may be
+// on a break in the spans of `rush`. Those and the kept shifts are in minutes since the desk
+// opened.
 pub data Demand {
   need: List<Size>,
   arrivals: List<Size>,
@@ -17,14 +17,9 @@ pub data Demand {
   rush: List<Span> = [],
 } where need.size == arrivals.size
 
-// What the manager allows each day: how many shifts, how many tickets carried forward, whether any
-// shifts may be added to the kept ones, and when nobody may be on a break.
-pub data Limits {
-  people: People = default_people,
-  backlog: Size? = none,
-  may_add: Bool = true,
-  no_breaks: Rush? = none,
-}
+// What the manager allows each day: how many shifts, how many tickets carried forward, and whether
+// any shifts may be added to the kept ones.
+pub data Limits { people: People = default_people, backlog: Size? = none, may_add: Bool = true }
 
 // Far more than any desk has. It stops a mistyped volume or backlog from using up all memory.
 pub const default_people = 100_000

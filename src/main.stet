@@ -82,29 +82,29 @@ fn run(options: Options) -> Bool {
 fn print_plans(settings: Desk, days: [Day], staff: Roster?, options: Options) -> Bool {
   // Every day is planned once and in order, by the manager's settings and limits.
   claim if succeeds { plan_day.calls.size == days.size }
-  claim before plan_day(used, day, _, limits, _) {
+  claim before plan_day(used, day, _, limits, _, no_breaks) {
     identical(used, settings)
       and plan_day.calls.size < days.size
       and identical(day, days[plan_day.calls.size])
       and limits.people == options.max_people
       and limits.backlog == options.max_backlog
       and limits.may_add == (not options.keep_only)
-      and limits.no_breaks == options.no_breaks
+      and no_breaks == options.no_breaks
   }
 
   // It's given the shifts that are kept on that day.
-  claim before plan_day(_, day, _, _, kept) {
+  claim before plan_day(_, day, _, _, kept, _) {
     if staff is some(rows) { kept == some(rows.kept_on(day)) } else { kept is none }
   }
 
   // A day opens with just what the last one closed with, including its unfinished work.
-  claim before plan_day(_, _, opening, _, _) {
+  claim before plan_day(_, _, opening, _, _, _) {
     (plan_day never called and opening.tickets == options.backlog and opening.started_seconds == 0)
       or (last plan_day returned previous and opening == previous.ledger.closing)
   }
 
   claim if succeeds {
-    result == every plan_day(_, _, _, _, _) returned planned { planned.is_on_target() }
+    result == every plan_day(_, _, _, _, _, _) returned planned { planned.is_on_target() }
   }
 
   // Each plan goes to the report as it is.
@@ -125,14 +125,14 @@ fn print_plans(settings: Desk, days: [Day], staff: Roster?, options: Options) ->
     people: options.max_people,
     backlog: options.max_backlog,
     may_add: not options.keep_only,
-    no_breaks: options.no_breaks,
   }
 
   var meets_targets = true, waiting = Backlog(options.backlog, settings.ticket_handle_seconds)
   io.with_stdout(print => {
     if options.csv { print(report.csv_header) }
     for index, day in days {
-      planned = plan_day(settings, day, waiting, limits, staff.map(rows => rows.kept_on(day)))
+      kept = staff.map(rows => rows.kept_on(day))
+      planned = plan_day(settings, day, waiting, limits, kept, options.no_breaks)
       waiting = planned.ledger.closing
       if not planned.meets_targets() { meets_targets = false }
       if index > 0 and not options.csv { print("\n") }

@@ -53,6 +53,7 @@ pub fn plan_day(
   opening: Backlog,
   limits: Limits,
   kept: List<Kept>? = none,
+  no_breaks: Rush? = none,
 ) -> Plan {
   proved require opening.handle_seconds == desk.ticket_handle_seconds
   claim identical(result.day, day) and result.opening == opening and result.limits == limits
@@ -60,7 +61,7 @@ pub fn plan_day(
 
   // These three hold because they're checked on every call.
   claim every duty in result.duties { is_permitted(duty.shift, desk.shifts, result.minutes.size) }
-  claim if limits.no_breaks is some(rush) { result.has_no_break_in(rush) }
+  claim if no_breaks is some(rush) { result.has_no_break_in(rush) }
   claim every each in result.minutes { each.tickets == 0 or each.phones >= each.need }
 
   // Every kept shift is there as many times as it was given, with its hours and any given breaks.
@@ -107,7 +108,7 @@ pub fn plan_day(
     opening,
     limits,
     kept: kept else [],
-    rush: limits.no_breaks?.within(day.opens, day.minutes()) else [],
+    rush: no_breaks?.within(day.opens, day.minutes()) else [],
   })
 
   before_tickets = coverage.count(shifts.map(shift => Duty { shift, ticket_work: [] }), need)

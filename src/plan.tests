@@ -31,9 +31,9 @@ test "a limit on the backlog doesn't leave the phones short, on a day with nobod
 const example_desk: [u8] = embed "../examples/desk.json"
 const example_day: [u8] = embed "../examples/monday.csv"
 
-fn plan_example(limits: Limits, kept: List<Kept>? = none) -> Plan {
+fn plan_example(limits: Limits, kept: List<Kept>? = none, no_breaks: Rush? = none) -> Plan {
   day = volumes.parse(example_day.utf8_lossy())[0]
-  plan_day(desk.parse(example_desk.utf8_lossy()), day, Backlog(0, 720), limits, kept)
+  plan_day(desk.parse(example_desk.utf8_lossy()), day, Backlog(0, 720), limits, kept, no_breaks)
 }
 
 test "the example's shifts are enough when they're kept with blank breaks, in any order" {
@@ -64,7 +64,7 @@ test "limits on each kind of shift that the plan already keeps don't invent a sh
 }
 
 test "the example is covered with nobody on a break from 10:00 to 11:00" {
-  plan = plan_example(Limits { no_breaks: Rush { from: 600, until: 660 } })
+  plan = plan_example(Limits {}, no_breaks: Rush { from: 600, until: 660 })
   expect plan.shortfalls == [] and plan.minutes[120..180].all(each => each.breaks == 0)
 }
 
@@ -72,7 +72,7 @@ test "the example is covered with nobody on a break from 10:00 to 11:00" {
 test "nobody is on a break in the rush" (scene: Scene, first: Few, skipped: Few, limit: Few?) {
   set_time_limit(120s)
   (from, until) = (510 + first * 30, 510 + (first + 1 + skipped) % 11 * 30)
-  plan = scene.plan(Limits { backlog: limit, no_breaks: Rush { from, until } })
+  plan = scene.plan(Limits { backlog: limit }, Rush { from, until })
   var time = from
   while time != until {
     if plan.minutes.get(time - 540) is some(headcount) { expect headcount.breaks == 0 }
@@ -83,6 +83,6 @@ test "nobody is on a break in the rush" (scene: Scene, first: Few, skipped: Few,
 test "a rush that's outside the opening hours changes nothing" (scene: Scene, limit: Few?) {
   set_time_limit(120s)
   closed = Rush { from: 540 + scene.volumes.size * 30, until: 540 }
-  expect scene.plan(Limits { backlog: limit, no_breaks: closed }).duties
+  expect scene.plan(Limits { backlog: limit }, closed).duties
     == scene.plan(Limits { backlog: limit }).duties
 }

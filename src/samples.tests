@@ -3,6 +3,7 @@ import ./backlog { Backlog }
 import ./desk { BreakRule, Desk, Hours, ShiftRule }
 import ./draft { Limits }
 import ./plan { Plan, plan_day }
+import ./rush { Rush }
 import ./shifts { Kept, Shift, Span }
 import ./volumes { Day, Period }
 
@@ -157,9 +158,9 @@ pub fn Scene.is_need(self, minute: Int, need: Int) -> Bool {
     and (need == 0 or @answered(minute, need - 1) < target - 1e-9)
 }
 
-pub fn Scene.plan(self, limits: Limits) -> Plan {
+pub fn Scene.plan(self, limits: Limits, no_breaks: Rush? = none) -> Plan {
   day = day_with(@volumes.map(each => (each.0, each.1)))
-  plan_day(@desk(), day, Backlog(@waiting, @ticket_seconds), limits)
+  plan_day(@desk(), day, Backlog(@waiting, @ticket_seconds), limits, no_breaks: no_breaks)
 }
 
 // Someone with fixed hours, for tests to generate. Any breaks that are given are `delay` steps
