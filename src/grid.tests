@@ -1,5 +1,8 @@
 import ./desk { BreakRule }
-import ./samples { Few, Kind, Kinds, Pauses, every_placing, rule, rule_with, shift }
+import ./samples {
+  Few, Kind, Kinds, OddMinuteBreaks, QuarterHourBreaks, Stretch, every_placing, odd_minute_rule,
+  quarter_hour_rule, rule, shift,
+}
 
 test "slots are as long as the rules allow" {
   expect Grid([rule(60, [])], 120).slot_minutes == 30
@@ -71,38 +74,13 @@ test "a minute is given up only if no permitted shift could be working in it" {
   }
 }
 
-type Stretch = Int where 0 <= it <= 45
-
-data Rest {
-  work_before: Stretch,
-  minutes: Stretch,
-  could_be_earlier: Stretch,
-  could_be_later: Stretch,
-}
-
-type Rests = List<Rest> where it.size <= 4
-
-// A rule whose windows are drawn around one way to take these breaks, so that it's always valid.
-fn rule_around(rests: [Rest], work_after: Int) -> ShiftRule {
-  var breaks = List<(Int, Int, Int)>(), free_from = 0, length = 30
-  for rest in rests {
-    (start, minutes) = (max(free_from + rest.work_before, 1), max(rest.minutes, 1))
-    latest = start + rest.could_be_later
-    breaks.push((minutes, max(start - rest.could_be_earlier, 1), latest))
-    free_from = start + minutes
-    length = max(length, latest + minutes + max(work_after, 1))
-  }
-
-  rule(length, breaks)
-}
-
 // A shift that isn't permitted would be caught at run time, but the manager would get no plan.
 test "any rule's breaks are placed within their windows" (
-  rests: Rests,
+  breaks: OddMinuteBreaks,
   work_after: Stretch,
   values: [u8; 16],
 ) {
-  permitted = rule_around(rests, work_after)
+  permitted = odd_minute_rule(breaks, work_after)
   grid = Grid([permitted], 480)
   worth = Worth(grid.slots, slot => values[slot * 16 / grid.slots])
   for start in grid.shapes[0].starts {
@@ -141,12 +119,12 @@ fn can_miss(breaks: [BreakRule], is_busy: [Bool]) -> Bool {
 }
 
 test "a rush rules out just the starts and the minutes that it has to" (
-  rests: Rests,
+  breaks: OddMinuteBreaks,
   work_after: Stretch,
   in_rush: [(Bool, Bool); 10],
   values: [u8; 16],
 ) {
-  permitted = rule_around(rests, work_after)
+  permitted = odd_minute_rule(breaks, work_after)
   is_busy = List.filled_by(300, minute => in_rush[minute / 30] == (true, true))
   rush = List
     .filled_by(10, period => Span { start: period * 30, end: period * 30 + 30 })
@@ -173,11 +151,11 @@ test "a rush rules out just the starts and the minutes that it has to" (
 }
 
 test "no other start or breaks are worth more, and a tie goes to the earliest" (
-  pauses: Pauses,
+  breaks: QuarterHourBreaks,
   busy: [Few?; 2],
   values: [Few; 28],
 ) {
-  permitted = rule_with(pauses)
+  permitted = quarter_hour_rule(breaks)
   rush = Set.of(busy.filter_map(period => period))
     .keys()
     .sorted()

@@ -43,23 +43,53 @@ pub fn Kind.rule(self) -> ShiftRule {
 
 pub type Kinds = List<Kind> where 1 <= it.size <= 3
 
-// A break for tests to generate, in quarter hours. Its window usually overlaps the others'.
-pub data Pause { length: Few, opens: Few, slack: Few }
+// The shortest permitted shift that has at least this much work after each of these breaks.
+fn rule_ending_after(breaks: [(Int, Int, Int)], work: Int) -> ShiftRule {
+  var length = 30
+  for (minutes, _, latest) in breaks { length = max(length, latest + minutes + work) }
+  rule(length, breaks)
+}
 
-pub type Pauses = List<Pause> where 1 <= it.size <= 3
+// A generated break that keeps to quarter hours, so that `every_placing` can list its times. Its
+// window usually overlaps the others'.
+pub data QuarterHourBreak { length: Few, opens: Few, slack: Few }
 
-// A permitted shift with these breaks. It lasts 6:15 at most.
-pub fn rule_with(pauses: [Pause]) -> ShiftRule {
-  var breaks = List<(Int, Int, Int)>(), free_from = 0, length = 30
-  for pause in pauses {
-    (minutes, earliest) = (15 + pause.length % 3 * 15, 15 + pause.opens * 15)
-    latest = max(free_from, earliest) + pause.slack % 6 * 15
-    breaks.push((minutes, earliest, latest))
+pub type QuarterHourBreaks = List<QuarterHourBreak> where 1 <= it.size <= 3
+
+// It lasts 6:15 at most.
+pub fn quarter_hour_rule(drawn: [QuarterHourBreak]) -> ShiftRule {
+  var breaks = List<(Int, Int, Int)>(), free_from = 0
+  for each in drawn {
+    (minutes, earliest) = (15 + each.length % 3 * 15, 15 + each.opens * 15)
+    breaks.push((minutes, earliest, max(free_from, earliest) + each.slack % 6 * 15))
     free_from = max(free_from, earliest) + minutes
-    length = max(length, latest + minutes + 15)
   }
 
-  rule(length, breaks)
+  rule_ending_after(breaks, 15)
+}
+
+pub type Stretch = Int where 0 <= it <= 45
+
+// A generated break whose length and window may be any number of minutes.
+pub data OddMinuteBreak {
+  work_before: Stretch,
+  minutes: Stretch,
+  could_be_earlier: Stretch,
+  could_be_later: Stretch,
+}
+
+pub type OddMinuteBreaks = List<OddMinuteBreak> where it.size <= 4
+
+// Its windows are drawn around one way to take the breaks, so that it's always valid.
+pub fn odd_minute_rule(drawn: [OddMinuteBreak], work_after: Int) -> ShiftRule {
+  var breaks = List<(Int, Int, Int)>(), free_from = 0
+  for each in drawn {
+    (start, minutes) = (max(free_from + each.work_before, 1), max(each.minutes, 1))
+    breaks.push((minutes, max(start - each.could_be_earlier, 1), start + each.could_be_later))
+    free_from = start + minutes
+  }
+
+  rule_ending_after(breaks, max(work_after, 1))
 }
 
 // Every way to work a shift from `start`, with its breaks on quarter hours and outside the rush.

@@ -1,7 +1,9 @@
 import ./backlog { Backlog, Flow }
 import ./draft { Limits }
 import ./grid { Grid }
-import ./samples { Kind, Kinds, Pauses, Staff, every_placing, kept_shifts, rule, rule_with, shift }
+import ./samples {
+  Kind, Kinds, QuarterHourBreaks, Staff, every_placing, kept_shifts, quarter_hour_rule, rule, shift,
+}
 import ./shifts { Kept, Span }
 
 type Need = Int where 0 <= it <= 9
@@ -565,13 +567,13 @@ test "on every small day, one person's breaks can't be placed better, added or k
 }
 
 test "whatever her windows and tickets, one person's breaks can't be placed better" (
-  pauses: Pauses,
+  breaks: QuarterHourBreaks,
   periods: [(Need, Need); 13],
   backlog: Need?,
   busy: Need?,
 ) {
   set_time_limit(120s)
-  expect_best_breaks(rule_with(pauses), Demand {
+  expect_best_breaks(quarter_hour_rule(breaks), Demand {
     ..demand(periods.map(each => Need(each.0 % 3)), Limits { people: 1, backlog }),
     arrivals: periods.map(each => Size(each.1 % 3)),
     rush: if busy is some(period) { [half_hour(period + 1)] } else { [] },
