@@ -102,6 +102,7 @@ pub fn every_placing(permitted: ShiftRule, start: Int, rush: [Span]) -> List<Shi
       for offset in each.earliest_start.minutes..=each.latest_start.minutes by 15 {
         next = Span { start: start + offset, end: start + offset + each.minutes }
         if so_far.breaks.any(taken => taken.end > next.start) { continue }
+        if rush.any(busy => busy.start < next.end and next.start < busy.end) { continue }
         longer.push(Shift { ..so_far, breaks: so_far.breaks + [next] })
       }
     }
@@ -109,7 +110,7 @@ pub fn every_placing(permitted: ShiftRule, start: Int, rush: [Span]) -> List<Shi
     found = longer
   }
 
-  found.filter(one => not one.has_break_in(rush))
+  found
 }
 
 // Calls take 3 minutes and tickets take 10. The target is 80% in 20 seconds.

@@ -83,21 +83,48 @@ test "each kind of shift has its own limit, and is used up to it" {
   for index, most in limits { expect chosen.count(one => one.rule == index) == most }
 }
 
-// How a plan ranks: by its empty minutes, its shortage, the seconds of ticket work that are left
-// over the limit, its hours and its people.
-fn rank(chosen: [Shift], asked: Demand) -> List<Int> {
-  handle_seconds = asked.opening.handle_seconds
-  var empty = 0, squares = 0, left = asked.opening.tickets * handle_seconds
-  for minute in 0..asked.open_minutes() {
+// First the minutes that need someone and have nobody. Then the people who are missing, where a
+// minute that's two short counts as much as four that are one short. If all of the shifts' times
+// keep to a longer `step`, giving it gets the same answer sooner.
+fn shortage(chosen: [Shift], asked: Demand, step: Int = 1) -> (Int, Int) {
+  var empty = 0, squares = 0
+  for minute in 0..asked.open_minutes() by step {
     (need, people) = (asked.need[minute / 30], working(chosen, minute))
-    if need > 0 and people == 0 { empty += 1 }
-    squares += max(need - people, 0).pow(2)
-    if minute % 30 == 0 { left += asked.arrivals[minute / 30] * handle_seconds }
-    left = max(left - max(people - need, 0) * 60, 0)
+    if need > 0 and people == 0 { empty += step }
+    squares += max(need - people, 0).pow(2) * step
   }
 
-  over = if asked.limits.backlog is some(most) { max(left - most * handle_seconds, 0) } else { 0 }
-  [empty, squares, over, chosen.sum(each => each.span.length()), chosen.size]
+  (empty, squares)
+}
+
+// The seconds of ticket work that are left over the backlog's limit.
+fn seconds_over(chosen: [Shift], asked: Demand) -> Int {
+  most = asked.limits.backlog else return 0
+  handle_seconds = asked.opening.handle_seconds
+  var left = asked.opening.tickets * handle_seconds
+  for minute in 0..asked.open_minutes() {
+    if minute % 30 == 0 { left += asked.arrivals[minute / 30] * handle_seconds }
+    left = max(left - max(working(chosen, minute) - asked.need[minute / 30], 0) * 60, 0)
+  }
+
+  max(left - most * handle_seconds, 0)
+}
+
+// The scheduled minutes, and then the people.
+fn cost(chosen: [Shift]) -> (Int, Int) { (chosen.sum(each => each.span.length()), chosen.size) }
+
+// How a plan ranks. Lower is better.
+fn rank(chosen: [Shift], asked: Demand) -> ((Int, Int), Int, (Int, Int)) {
+  (shortage(chosen, asked), seconds_over(chosen, asked), cost(chosen))
+}
+
+// The same rules, with each kind limited to as many as this plan has, and `slack` more.
+fn limited_to(chosen: [Shift], take rules: List<ShiftRule>, slack: Int = 0) -> List<ShiftRule> {
+  for index, edit each in rules {
+    each.max_people = chosen.count(one => one.rule == index) + slack
+  }
+
+  rules
 }
 
 fn Demand.with_people(self, people: Size) -> Demand {
@@ -123,11 +150,7 @@ test "limits on people that a plan keeps never get a worse one" (day: Workload, 
   asked = day.demand()
   unlimited = choose_shifts(day.rules(), asked)
   total = asked.with_people(unlimited.size + Int(has_slack))
-  var limited = day.rules()
-  for index, edit each in limited {
-    each.max_people = unlimited.count(one => one.rule == index) + Int(has_slack)
-  }
-
+  limited = limited_to(unlimited, day.rules(), Int(has_slack))
   expect rank(choose_shifts(day.rules(), total), asked) <= rank(unlimited, asked)
   expect rank(choose_shifts(limited, asked), asked) <= rank(unlimited, asked)
   expect rank(choose_shifts(limited, total), asked) <= rank(unlimited, asked)
@@ -151,11 +174,7 @@ test "a plan that keeps the limits is never ruled out unseen" (day: Workload, mo
   for index, edit each in rules { each.max_people = most[index] }
   looser = Problem(rules, day.demand())
   found = best_draft(looser)
-  for index, edit each in rules {
-    each.max_people = found.added.count(one => one.rule == index)
-  }
-
-  tightest = Problem(rules, day.demand().with_people(found.added.size))
+  tightest = Problem(limited_to(found.added, rules), day.demand().with_people(found.added.size))
   expect found.keeps_limits(tightest) and might_keep_limits(looser, tightest)
 }
 
@@ -235,63 +254,48 @@ test "the hours for tickets go by their handling time, less any work that's been
   expect choose_shifts([rule(30, [])], tickets).size == minutes_to_do.ceil_div(30)
 }
 
-// Every shift of an hour with no break, or of two hours with a break 30 to 75 minutes in.
-fn all_shifts(open_minutes: Int) -> List<Shift> {
+// Every way to give each of this many half hours one of these needs.
+fn every_day(periods: Int, levels: [Need]) -> List<List<Need>> {
+  if periods == 0 { return [[]] }
+  every_day(periods - 1, levels).flat_map(earlier => levels.map(level => earlier + [level]))
+}
+
+// These are few enough that every plan can be tried on a small day, which has five half hours.
+fn small_rules() -> List<ShiftRule> { [rule(60, []), rule(120, [(15, 30, 75)])] }
+
+// Every shift that may be added to a small day.
+fn small_shifts(rush: [Span] = []) -> List<Shift> {
   var found = List<Shift>()
-  for start in 0..open_minutes by 30 {
-    if start + 60 <= open_minutes { found.push(shift(start, start + 60, [])) }
-    if start + 120 > open_minutes { continue }
-    for time in start + 30..=start + 75 by 15 {
-      found.push(shift(start, start + 120, [(time, time + 15)]))
+  for permitted in small_rules() {
+    for start in 0..=150 - permitted.length.minutes by 30 {
+      found += every_placing(permitted, start, rush)
     }
   }
 
   found
 }
 
-// Tries every way to finish the plan, to see whether any takes fewer minutes and people than this.
-fn can_beat(edit chosen: List<Shift>, need: [Need], minutes: Int, people: Int) -> Bool {
-  if (chosen.sum(each => each.span.length()), chosen.size) >= (minutes, people) { return false }
+// Tries every way to finish the plan, to see whether any takes fewer minutes and people than
+// `rival`.
+fn can_beat(rival: [Shift], chosen: [Shift], options: [Shift], need: [Need]) -> Bool {
+  if cost(chosen) >= cost(rival) { return false }
   quarters = List.filled_by(need.size * 2, quarter => quarter * 15)
   gap = quarters.first_where(time => working(chosen, time) < need[time / 30]) else return true
-  for next in all_shifts(need.size * 30) {
-    if working([next], gap) == 0 { continue }
-    chosen.push(next)
-    if can_beat(edit chosen, need, minutes, people) { return true }
-    _ = chosen.pop()
-  }
-
-  false
+  options.any(next => working([next], gap) > 0 and can_beat(rival, chosen + [next], options, need))
 }
 
 test "on every small day, no plan has fewer hours, or as many hours and fewer people" {
-  for code in 0..3.pow(5) {
-    need = List.filled_by(5, period => Need(code / 3.pow(period) % 3))
-    chosen = choose_shifts([rule(60, []), rule(120, [(15, 30, 75)])], demand(need))
-    var none_yet = List<Shift>()
-    expect not can_beat(edit none_yet, need, chosen.sum(each => each.span.length()), chosen.size)
+  for need in every_day(5, [0, 1, 2]) {
+    expect not can_beat(choose_shifts(small_rules(), demand(need)), [], small_shifts(), need)
   }
 }
 
-// First the quarter hours that need someone and have nobody. Then the people who are missing, where
-// a quarter hour that's two short counts as much as four that are one short.
-fn shortage(chosen: [Shift], need: [Need]) -> (Int, Int) {
-  var empty = 0, squares = 0
-  for minute in 0..need.size * 30 by 15 {
-    phones = working(chosen, minute)
-    if need[minute / 30] > 0 and phones == 0 { empty += 1 }
-    squares += max(need[minute / 30] - phones, 0).pow(2)
-  }
-
-  (empty, squares)
-}
-
-// Tries every way to add this many more of these shifts.
-fn least_shortage(chosen: [Shift], options: [Shift], more: Int, need: [Need]) -> (Int, Int) {
-  var least = shortage(chosen, need)
+// Tries every way to add this many more of these shifts, which keep to quarter hours.
+fn least_shortage(chosen: [Shift], options: [Shift], more: Int, asked: Demand) -> (Int, Int) {
+  var least = shortage(chosen, asked, step: 15)
   if more == 0 { return least }
   for index, next in options {
-    with_next = least_shortage(chosen + [next], options[index..], more - 1, need)
+    with_next = least_shortage(chosen + [next], options[index..], more - 1, asked)
     if with_next < least { least = with_next }
   }
 
@@ -299,22 +303,20 @@ fn least_shortage(chosen: [Shift], options: [Shift], more: Int, need: [Need]) ->
 }
 
 test "on every small day, two people can't be spread more thinly" {
-  for code in 0..3.pow(5) {
-    need = List.filled_by(5, period => Need(1 + code / 3.pow(period) % 3))
-    rules = [rule(60, []), rule(120, [(15, 30, 75)])]
-    chosen = choose_shifts(rules, demand(need, Limits { people: 2 }))
-    expect shortage(chosen, need) == least_shortage([], all_shifts(150), 2, need)
+  for need in every_day(5, [1, 2, 3]) {
+    asked = demand(need, Limits { people: 2 })
+    chosen = choose_shifts(small_rules(), asked)
+    expect shortage(chosen, asked) == least_shortage([], small_shifts(), 2, asked)
   }
 }
 
 test "however quiet and busy times are mixed, no plan leaves the phones empty for less time" {
   set_time_limit(120s)
   people = each(1..=3)
-  for code in 0..3.pow(5) {
-    need = List.filled_by(5, period => Need([0, 1, 9][code / 3.pow(period) % 3]))
-    rules = [rule(60, []), rule(120, [(15, 30, 75)])]
-    chosen = choose_shifts(rules, demand(need, Limits { people }))
-    expect shortage(chosen, need) == least_shortage([], all_shifts(150), people, need)
+  for need in every_day(5, [0, 1, 9]) {
+    asked = demand(need, Limits { people })
+    chosen = choose_shifts(small_rules(), asked)
+    expect shortage(chosen, asked) == least_shortage([], small_shifts(), people, asked)
   }
 }
 
@@ -331,24 +333,25 @@ test "a draft's shortage is that of its shifts, and topping it up never makes it
   need: [Need; 8],
   people: Need,
 ) {
-  problem = Problem([rule(60, []), rule(120, [(15, 30, 75)])], demand(need, Limits { people }))
+  problem = Problem(small_rules(), demand(need, Limits { people }))
   found = search(problem)
   again = topped_up(found, problem)
   expect again.shortage(problem) <= found.shortage(problem)
   for draft in [found, again] {
     measured = draft.shortage(problem)
-    expect (measured.empty_slots, measured.squares)
-      == shortage(draft.added.map(each => problem.grid.in_minutes(each)), need)
+    step = problem.grid.slot_minutes
+    expect (measured.empty_slots * step, measured.squares * step)
+      == shortage(draft.added.map(each => problem.grid.in_minutes(each)), problem.demand)
   }
 }
 
 // Of all the ways to place these five shifts, none that always has someone on the phones has a
-// shortage below 79. The search only gets there by settling.
+// shortage below 1,185. The search only gets there by settling.
 test "a shortage is spread as thinly as it can be when each kind of shift has a limit" {
   var rules = [Kind.one_break.rule(), Kind.overlapping_windows.rule()]
   for index, most in [4, 1] { rules[index].max_people = most }
-  need: List<Need> = [2, 3, 5, 3, 3, 5, 7, 5]
-  expect shortage(choose_shifts(rules, demand(need)), need) == (0, 79)
+  asked = demand([2, 3, 5, 3, 3, 5, 7, 5])
+  expect shortage(choose_shifts(rules, asked), asked) == (0, 1185)
 }
 
 fn hours(start: Int, end: Int) -> Kept { Kept { rule: 0, span: Span { start, end }, breaks: none } }
@@ -409,30 +412,23 @@ test "a kept shift covers minutes that no added shift could" {
   expect movable.need == [2, 2, 0, 2, 2, 2, 2, 2, 2, 0, 2, 2]
 }
 
-// Tries every way to place these shifts' breaks, and then to add this many more.
-fn least_shortage_keeping(placed: [Shift], kept: [Kept], more: Int, need: [Need]) -> (Int, Int) {
-  next = kept.first() else return least_shortage(placed, all_shifts(150), more, need)
-  tries = [30, 45, 60, 75].map(offset => {
-    rest = Span { start: offset, end: offset + 15 }.moved(next.span.start)
-    least_shortage_keeping(placed + [next.shift([rest])], kept[1..], more, need)
-  })
-
-  tries.sorted()[0]
+// Every way for these people to take their breaks.
+fn every_crew(kept: [Kept], rules: [ShiftRule]) -> List<List<Shift>> {
+  first = kept.first() else return [[]]
+  ways = every_placing(rules[first.rule], first.span.start, [])
+  every_crew(kept[1..], rules).flat_map(others => ways.map(one => others + [one]))
 }
 
 test "on every small day, no other breaks for the kept shifts leave less of a shortage" {
   set_time_limit(120s)
   more = each(0, 1)
+  rules = small_rules().reversed()  // `hours` keeps a shift of the first kind.
   kept = copy [hours(0, 120), hours(15, 135), hours(0, 120)][more..]
-  limits = Limits { people: 3, may_add: more > 0 }
-  for code in 0..3.pow(5) {
-    need = List.filled_by(5, period => Need(1 + code / 3.pow(period) % 3))
-    chosen = choose_shifts([rule(120, [(15, 30, 75)]), rule(60, [])], Demand {
-      ..demand(need, limits),
-      kept,
-    })
-
-    expect shortage(chosen, need) == least_shortage_keeping([], kept, more, need)
+  options = small_shifts()
+  for need in every_day(5, [1, 2, 3]) {
+    asked = Demand { ..demand(need, Limits { people: 3, may_add: more > 0 }), kept }
+    tries = every_crew(kept, rules).map(crew => least_shortage(crew, options, more, asked))
+    expect shortage(choose_shifts(rules, asked), asked) == tries.sorted()[0]
   }
 }
 
@@ -453,15 +449,16 @@ test "limits do no harm between runs that keep the same shifts" (
   may_add: Bool,
 ) {
   set_time_limit(120s)
-  var rules = day.rules(), asked = day.demand()
+  rules = day.rules()
+  var asked = day.demand()
   asked.kept = kept_shifts(staff, rules, 150, 15)
   asked.limits.may_add = may_add
   unlimited = choose_shifts(rules, asked)
   for_phones = choose_shifts(rules, Demand { ..asked, limits: Limits { may_add } })
-  expect rank(unlimited, asked)[..2] <= rank(for_phones, asked)[..2]
+  expect shortage(unlimited, asked) <= shortage(for_phones, asked)
 
-  for index, edit each in rules { each.max_people = unlimited.count(one => one.rule == index) }
-  expect rank(choose_shifts(rules, asked.with_people(unlimited.size)), asked)
+  limited = limited_to(unlimited, rules)
+  expect rank(choose_shifts(limited, asked.with_people(unlimited.size)), asked)
     <= rank(unlimited, asked)
 }
 
@@ -477,13 +474,11 @@ test "a rush moves a blank break, even if that adds a shift" {
 
 test "on every small day with a rush, three people can't be spread more thinly" {
   set_time_limit(120s)
-  period = each(1..=3)
-  options = all_shifts(150).filter(one => one.breaks.all(span => span.start / 30 != period))
-  for code in 0..3.pow(5) {
-    need = List.filled_by(5, index => Need(1 + code / 3.pow(index) % 3))
-    asked = Demand { ..demand(need, Limits { people: 3 }), rush: [half_hour(period)] }
-    chosen = choose_shifts([rule(60, []), rule(120, [(15, 30, 75)])], asked)
-    expect shortage(chosen, need) == least_shortage([], options, 3, need)
+  rush = [half_hour(each(1..=3))]
+  for need in every_day(5, [1, 2, 3]) {
+    asked = Demand { ..demand(need, Limits { people: 3 }), rush }
+    chosen = choose_shifts(small_rules(), asked)
+    expect shortage(chosen, asked) == least_shortage([], small_shifts(rush), 3, asked)
   }
 }
 
@@ -532,19 +527,20 @@ fn kept_outside(rush: Span, staff: Staff, rules: [ShiftRule]) -> List<Kept> {
 
 test "limits do no harm between runs with the same rush" (day: Workload, staff: Staff, at: Need) {
   set_time_limit(120s)
-  var rules = day.kinds.map(kind => kind.rule()), asked = day.demand()
+  rules = day.kinds.map(kind => kind.rule())
+  var asked = day.demand()
   rush = Span { start: at / 2 * 30, end: (at / 2 + 1 + at % 2) * 30 }
   asked.rush = [rush]
   asked.kept = kept_outside(rush, staff, rules)
   looser = Problem(rules, asked)
   unlimited = choose_shifts(rules, asked)
   for_phones = choose_shifts(rules, Demand { ..asked, limits: Limits {} })
-  expect rank(unlimited, asked)[..2] <= rank(for_phones, asked)[..2]
+  expect shortage(unlimited, asked) <= shortage(for_phones, asked)
 
   total = asked.with_people(unlimited.size)
-  for index, edit each in rules { each.max_people = unlimited.count(one => one.rule == index) }
-  expect might_keep_limits(looser, Problem(rules, total))
-  expect rank(choose_shifts(rules, total), asked) <= rank(unlimited, asked)
+  limited = limited_to(unlimited, rules)
+  expect might_keep_limits(looser, Problem(limited, total))
+  expect rank(choose_shifts(limited, total), asked) <= rank(unlimited, asked)
 }
 
 fn expect_best_breaks(permitted: ShiftRule, asked: Demand) {
@@ -559,8 +555,8 @@ fn expect_best_breaks(permitted: ShiftRule, asked: Demand) {
 test "on every small day, one person's breaks can't be placed better, added or kept" {
   set_time_limit(120s)
   rush = half_hour(each(2..=4))
-  for code in 0..3.pow(4) {
-    need = [Need(1)] + List.filled_by(4, period => Need(code / 3.pow(period) % 3)) + [Need(1)]
+  for middle in every_day(4, [0, 1, 2]) {
+    need = [Need(1)] + middle + [Need(1)]
     asked = Demand { ..demand(need, Limits { people: 1 }), rush: [rush] }
     expect_best_breaks(rule(180, [(15, 45, 90), (30, 60, 135)]), asked)
   }
