@@ -2,6 +2,7 @@
 import ./backlog { Backlog }
 import ./clock { period_minutes }
 import ./desk { People, ShiftRule }
+import ./excess { Excess }
 import ./grid { Grid, Shape, Worth }
 import ./shifts { Kept, Shift, Span }
 
@@ -243,30 +244,7 @@ pub fn Draft.gain(self, problem: Problem, slot: Size) -> Int {
   max(2 * @short(problem, slot) - 1, 0)
 }
 
-// The ticket work that would be left beyond the backlog's limit. Only spare time from `first_slot`
-// on affects it, since the tickets ran out just before then.
-pub data Excess { seconds: Int, first_slot: Int }
-
-pub fn Excess.is_helped_at(self, slot: Size) -> Bool { @seconds > 0 and slot >= @first_slot }
-
-pub fn Draft.excess(self, problem: Problem) -> Excess {
-  demand = problem.demand
-  limit = demand.limits.backlog else return Excess { seconds: 0, first_slot: @working.size }
-  slots_per_period = period_minutes / problem.grid.slot_minutes
-  var left = demand.opening.seconds_to_clear(0), first_slot = 0
-  for period, arrived in demand.arrivals {
-    end = (period + 1) * slots_per_period
-    var spare = 0
-    for slot in end - slots_per_period..end { spare += max(@working[slot] - problem.need[slot], 0) }
-    left += arrived * demand.opening.handle_seconds - spare * problem.grid.slot_minutes * 60
-
-    // Time before the tickets ran out exactly is no use either. That only matters if some shifts
-    // can't go on to the later tickets, since those would be added for nothing.
-    if left < 0 or (left == 0 and problem.grid.some_end_early) { (left, first_slot) = (0, end) }
-  }
-
-  Excess { seconds: max(left - limit * demand.opening.handle_seconds, 0), first_slot }
-}
+pub fn Draft.excess(self, problem: Problem) -> Excess { Excess(problem, @working) }
 
 // Whether the limits leave room for another shift of this rule.
 pub fn Draft.has_room(self, problem: Problem, rule: Size) -> Bool {

@@ -10,8 +10,8 @@ import ./shifts { Kept, Shift, Span }
 pub type Grid {
   pub readonly slot_minutes: Int,
   pub readonly slots: Size,
-  pub readonly shapes: List<Shape>,   // One for each rule, in the same order.
-  pub readonly some_end_early: Bool,  // The rush lets some kind be added, but not up to closing.
+  pub readonly shapes: List<Shape>,      // One for each rule, in the same order.
+  pub readonly all_reach_closing: Bool,  // Every kind that can be added can end at closing time.
 }
 
 // A permitted shift, whose breaks have to miss the day's `rush`. Its `starts` are those at which
@@ -51,9 +51,9 @@ pub fn Grid.new(
 
   shapes = rules.map(rule => shape_of(rule, open_minutes, rush, slot))
   slots = open_minutes / slot
-  some_end_early =
-    shapes.any(shape => shape.starts.last() is some(start) and start + shape.length < slots)
-  Grid { slot_minutes: slot, slots, shapes, some_end_early }
+  all_reach_closing =
+    shapes.all(shape => shape.starts.is_empty() or shape.starts.last() == slots - shape.length)
+  Grid { slot_minutes: slot, slots, shapes, all_reach_closing }
 }
 
 fn shape_of(rule: ShiftRule, open_minutes: Int, rush: [Span], slot: Int) -> Shape {
