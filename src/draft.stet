@@ -58,6 +58,12 @@ pub fn Problem.new(rules: [ShiftRule], demand: Demand) -> Problem {
   Problem { grid, need, demand, people_by_rule: rules.map(rule => rule.max_people), kept, movable }
 }
 
+// Whether a shift of this rule may be added to so many people, of whom `of_rule` already work it.
+pub fn Problem.allows_another(self, rule: Size, people: Int, of_rule: Int) -> Bool {
+  if not @demand.limits.may_add or people >= @demand.limits.people { return false }
+  if @people_by_rule[rule] is some(most) { of_rule < most } else { true }
+}
+
 pub fn Problem.without_backlog_limit(self) -> Problem {
   limits = Limits { ..@demand.limits, backlog: none }
   Problem { ..self, demand: Demand { ..@demand, limits } }
@@ -70,62 +76,6 @@ pub fn Problem.without_total_limit(self) -> Problem {
 
 pub fn Problem.without_limits_on_people(self) -> Problem {
   Problem { ..@without_total_limit(), people_by_rule: @people_by_rule.map(_ => none) }
-}
-
-// The most shifts that the limits have room for, and the most slots that those could work.
-pub data Room { people: Int, work: i128 }
-
-pub fn Problem.room(self) -> Room {
-  var room = Room { people: 0, work: 0 }
-  for rule in @grid.rules().sorted_by(rule => -@grid.shapes[rule].working_slots()) {
-    shape = @grid.shapes[rule]
-    left = @demand.limits.people - room.people
-
-    // A rush can rule out every start of a kind but that of a kept shift.
-    most = if shape.starts.is_empty() {
-      @kept.count(shift => shift.rule == rule)
-    } else {
-      @people_by_rule[rule] else left
-    }
-
-    people = min(most, left)
-    room.people += people
-    room.work += i128(people) * shape.working_slots()
-  }
-
-  room
-}
-
-// Whether this problem's limits would allow another shift, and there'd be a use for it, after any
-// shifts that fit in `room`.
-pub fn Problem.wants_more_than(self, room: Room) -> Bool {
-  if room.people >= @demand.limits.people { return false }
-  all_day = Draft {
-    ..Draft(self),
-    working: List.filled(@grid.slots, Size(room.people)),
-    people_by_rule: @grid.shapes.map(_ => room.people),
-  }
-
-  // Only the slots that another shift could work in count.
-  rules = @grid.rules().filter(rule => all_day.has_room(self, rule))
-  excess = all_day.excess(self)
-  var work = 0
-  for slot in 0..@grid.slots {
-    if not @grid.can_cover_by(rules, slot) { continue }
-
-    // The people may be too few for this slot, even if they all worked all day without a break.
-    if excess.is_helped_at(slot) or all_day.short(self, slot) > 0 { return true }
-    work += @need[slot]
-  }
-
-  // Or their hours may be too few for the day. A shift that ends at closing can help with any
-  // ticket.
-  if @grid.can_cover_by(rules, @grid.slots - 1) {
-    nobody = Draft { ..all_day, working: List.filled(@grid.slots, Size(0)) }
-    work += nobody.excess(self).seconds.ceil_div(@grid.slot_minutes * 60)
-  }
-
-  work > room.work
 }
 
 // The same day, if it were enough to have one person on the phones whenever there are calls.
@@ -248,9 +198,7 @@ pub fn Draft.excess(self, problem: Problem) -> Excess { Excess(problem, @working
 
 // Whether the limits leave room for another shift of this rule.
 pub fn Draft.has_room(self, problem: Problem, rule: Size) -> Bool {
-  if not problem.demand.limits.may_add or @people() >= problem.demand.limits.people { return false }
-  if problem.people_by_rule[rule] is some(most) and @people_by_rule[rule] >= most { return false }
-  true
+  problem.allows_another(rule, @people(), @people_by_rule[rule])
 }
 
 pub fn Draft.keeps_limits(self, problem: Problem) -> Bool {

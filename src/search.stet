@@ -4,6 +4,7 @@ import random { Rng }
 import ./desk { ShiftRule }
 import ./draft { Cost, Demand, Draft, Placing, Problem, Score }
 import ./grid { Grid, Offer, Worth }
+import ./room { might_keep_limits }
 import ./shifts { Kept, Shift, is_permitted }
 
 const most_swapped = 3  // How many shifts a round may take out.
@@ -101,12 +102,6 @@ fn best_within_limits(problem: Problem, plan: fn(Problem) -> Draft) -> Draft {
   }
 
   best
-}
-
-// The search adds shifts for as long as there's room and use for one. So some plans are sure to
-// break the limits, and those can take far longer to find than one that keeps them.
-fn might_keep_limits(looser: Problem, problem: Problem) -> Bool {
-  not looser.wants_more_than(problem.room())
 }
 
 fn better_within_limits(problem: Problem, take best: Draft, take other: Draft) -> Draft {
