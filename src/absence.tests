@@ -1,6 +1,6 @@
 import ./backlog { Backlog }
 import ./coverage { Duty }
-import ./draft { Limits }
+import ./demand { Limits }
 import ./plan { plan_day }
 import ./samples { Few, Scene, day_with, desk_with, rule }
 

@@ -1,8 +1,8 @@
 // The ticket work that a day would leave beyond the backlog's limit, and when more people would
 // help with it.
 import ./clock { period_minutes }
-import ./draft { Problem }
 import ./grid { Grid }
+import ./problem { Problem }
 
 // The search only looks for more time from `first_slot` on, since the day has enough until then.
 pub data Excess { seconds: Int, first_slot: Int }

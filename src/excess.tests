@@ -1,5 +1,5 @@
 import ./backlog { Backlog }
-import ./draft { Demand, Limits }
+import ./demand { Demand, Limits }
 import ./samples { Kind }
 import ./shifts { Span }
 

@@ -3,8 +3,8 @@ import cli
 import io
 import system
 import ./backlog { Backlog }
+import ./demand { Limits, default_people }
 import ./desk { Desk, People }
-import ./draft { Limits, default_people }
 import ./plan { plan_day }
 import ./report
 import ./roster { Roster }

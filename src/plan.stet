@@ -4,8 +4,8 @@ import ./clock { period_minutes }
 import ./coverage {
   Duty, Headcount, Shortfall, are_in_order, is_counted, is_real, misses_no_shortage,
 }
+import ./demand { Demand, Limits }
 import ./desk { Desk }
-import ./draft { Demand, Limits }
 import ./rush { Rush }
 import ./search
 import ./service { Service }

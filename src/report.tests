@@ -1,6 +1,6 @@
 // The proofs stop at the plan, so these tests read the printed report back, as a manager would.
 import ./backlog { Backlog }
-import ./draft { Limits }
+import ./demand { Limits }
 import ./samples { Few, Scene, day_with, desk_with, rule }
 import ./shifts { Shift }
 

@@ -1,6 +1,6 @@
 // Judges which plans needn't be searched for, because they couldn't fit in the limits on people.
-import ./draft { Problem }
 import ./excess { Excess }
+import ./problem { Problem }
 
 // The search adds shifts for as long as there's room and use for one. So the plan for `looser` may
 // be sure to break the limits of `problem`, and such a plan can take far longer to find than one

@@ -1,7 +1,7 @@
 // Inputs and a reference formula that several modules' tests share.
 import ./backlog { Backlog }
+import ./demand { Limits }
 import ./desk { BreakRule, Desk, Hours, ShiftRule }
-import ./draft { Limits }
 import ./plan { Plan, plan_day }
 import ./rush { Rush }
 import ./shifts { Kept, Shift, Span }

@@ -1,9 +1,11 @@
 // Chooses a day's shifts, by a local search that finds good plans but can't promise the best.
 // It works in the grid's slots, and returns minutes.
 import random { Rng }
+import ./demand { Demand }
 import ./desk { ShiftRule }
-import ./draft { Cost, Demand, Draft, Placing, Problem, Score }
+import ./draft { Cost, Draft, Placing, Score }
 import ./grid { Grid, Offer, Worth }
+import ./problem { Problem }
 import ./room { might_keep_limits }
 import ./shifts { Kept, Shift, is_permitted }
 

@@ -1,5 +1,5 @@
 import ./backlog { Backlog, Flow }
-import ./draft { Limits }
+import ./demand { Limits }
 import ./grid { Grid }
 import ./samples {
   Kind, Kinds, QuarterHourBreaks, Staff, every_placing, kept_shifts, quarter_hour_rule, rule, shift,
@@ -13,7 +13,7 @@ fn working(shifts: [Shift], minute: Int) -> Int {
   shifts.count(each => each.span.covers(minute) and not each.breaks.any(b => b.covers(minute)))
 }
 
-fn demand(need: [Need], limits: Limits = Limits {}) -> Demand {
+fn demand_of(need: [Need], limits: Limits = Limits {}) -> Demand {
   Demand {
     need: need.map(people => Size(people)),
     arrivals: need.map(_ => Size(0)),
@@ -23,23 +23,23 @@ fn demand(need: [Need], limits: Limits = Limits {}) -> Demand {
 }
 
 test "two people take their breaks in turn to keep one on the phones" {
-  expect choose_shifts([rule(90, [(15, 30, 45)])], demand([1, 1, 1]))
+  expect choose_shifts([rule(90, [(15, 30, 45)])], demand_of([1, 1, 1]))
     == [shift(0, 90, [(30, 45)]), shift(0, 90, [(45, 60)])]
 }
 
 test "breaks are staggered even when the phones could spare everyone" {
-  chosen = choose_shifts([rule(120, [(15, 30, 75)])], demand([4, 0, 0, 4]))
+  chosen = choose_shifts([rule(120, [(15, 30, 75)])], demand_of([4, 0, 0, 4]))
   expect chosen.map(each => each.breaks[0].start) == [30, 45, 60, 75]
 }
 
 test "there are no shifts if nobody is needed, or if none fits in the day" {
-  expect choose_shifts([rule(60, [])], demand([0, 0, 0])).is_empty()
-  expect choose_shifts([rule(120, [])], demand([3, 3, 3])).is_empty()
+  expect choose_shifts([rule(60, [])], demand_of([0, 0, 0])).is_empty()
+  expect choose_shifts([rule(120, [])], demand_of([3, 3, 3])).is_empty()
 }
 
 test "the need is met wherever a shift could meet it" (kinds: Kinds, need: Needs) {
   rules = kinds.map(kind => kind.rule())
-  chosen = choose_shifts(rules, demand(need))
+  chosen = choose_shifts(rules, demand_of(need))
   grid = Grid(rules, need.size * 30)
   for minute in 0..need.size * 30 {
     expect working(chosen, minute) >= need[minute / 30]
@@ -50,28 +50,28 @@ test "the need is met wherever a shift could meet it" (kinds: Kinds, need: Needs
 test "with few people, longer shifts are used to meet the need" {
   rules = [rule(60, []), rule(180, [])]
   need: List<Need> = [1, 1, 0, 0, 1, 1]
-  expect choose_shifts(rules, demand(need)).map(each => each.span.length()) == [60, 60]
-  expect choose_shifts(rules, demand(need, Limits { people: 1 })).map(each => each.span.length())
+  expect choose_shifts(rules, demand_of(need)).map(each => each.span.length()) == [60, 60]
+  expect choose_shifts(rules, demand_of(need, Limits { people: 1 })).map(each => each.span.length())
     == [180]
 }
 
 test "a shortage that can't be avoided is spread thinly" {
-  chosen = choose_shifts([rule(60, [])], demand([4, 4, 2, 2], Limits { people: 4 }))
+  chosen = choose_shifts([rule(60, [])], demand_of([4, 4, 2, 2], Limits { people: 4 }))
   expect chosen.map(each => each.span.start) == [0, 0, 0, 60]
 }
 
 test "a limit that long shifts could meet is met, though short ones would save hours" {
   need = List.filled_by(48, period => Need(2 + min(period, 47 - period) / 3))
   long = rule(480, [(15, 90, 150), (30, 210, 270), (15, 360, 405)])
-  people = choose_shifts([long], demand(need)).size
-  chosen = choose_shifts([long, rule(240, [(15, 90, 150)])], demand(need, Limits { people }))
+  people = choose_shifts([long], demand_of(need)).size
+  chosen = choose_shifts([long, rule(240, [(15, 90, 150)])], demand_of(need, Limits { people }))
   for minute in 0..1440 { expect working(chosen, minute) >= need[minute / 30] }
 }
 
 test "the limits on people are kept" (kinds: Kinds, need: Needs, total: Need, of_first: Need) {
   var rules = kinds.map(kind => kind.rule())
   rules[0].max_people = of_first
-  chosen = choose_shifts(rules, demand(need, Limits { people: total }))
+  chosen = choose_shifts(rules, demand_of(need, Limits { people: total }))
   expect chosen.size <= total and chosen.count(each => each.rule == 0) <= of_first
 }
 
@@ -79,7 +79,7 @@ test "each kind of shift has its own limit, and is used up to it" {
   limits = [each(0..3), each(0..3), each(0..3)]
   var rules = [rule(60, []), rule(90, []), rule(120, [])]
   for index, most in limits { rules[index].max_people = most }
-  chosen = choose_shifts(rules, demand([9, 9, 9, 9]))
+  chosen = choose_shifts(rules, demand_of([9, 9, 9, 9]))
   for index, most in limits { expect chosen.count(one => one.rule == index) == most }
 }
 
@@ -139,7 +139,7 @@ fn Workload.rules(self) -> List<ShiftRule> { @kinds.map(kind => kind.rule()) + [
 
 fn Workload.demand(self) -> Demand {
   Demand {
-    ..demand(@need, Limits { backlog: @backlog }),
+    ..demand_of(@need, Limits { backlog: @backlog }),
     arrivals: @arrivals.map(tickets => Size(tickets)),
     opening: Backlog(@waiting, 600),
   }
@@ -181,7 +181,9 @@ test "a plan that keeps the limits is never ruled out unseen" (day: Workload, mo
 test "the plan without limits is ruled out just when the people are too few, by either limit" {
   people = each(0..=6)
   var too_long = rule(480, []), hour = rule(60, [])
-  var asked = Demand { ..demand([3, 3]), arrivals: [0, 6] }  // Two more people would clear these.
+
+  // Two more people would clear these.
+  var asked = Demand { ..demand_of([3, 3]), arrivals: [0, 6] }
   asked.limits.backlog = each(none, some(Size(0)))
   if each(true, false) { hour.max_people = people } else { asked.limits.people = people }
   problem = Problem([too_long, hour], asked)
@@ -212,19 +214,21 @@ test "the hours that the limits have room for go by each kind's limit and breaks
   people = each(3..=9)
   var long = rule(120, [])
   long.max_people = each(0, 1)
-  problem = Problem([rule(60, [(30, 15, 15)]), long], demand([2, 2, 2, 2], Limits { people }))
+  problem = Problem([rule(60, [(30, 15, 15)]), long], demand_of([2, 2, 2, 2], Limits { people }))
   enough = if long.max_people == 0 { 8 } else { 5 }
   expect might_keep_limits(problem.without_limits_on_people(), problem) == (people >= enough)
 }
 
 test "a limit on people may be as large as a number can be" {
-  asked = demand([1, 1], Limits { people: Int.max_value() })
+  asked = demand_of([1, 1], Limits { people: Int.max_value() })
   expect choose_shifts([rule(60, [])], asked) == [shift(0, 60, [])]
 }
 
 test "hours are added for tickets only under a limit, and after the tickets arrive" {
   rules = [rule(60, [])]
-  late_tickets = Demand { ..demand([1, 1, 0, 0]), arrivals: [0, 0, 12, 0] }  // Two hours of work.
+
+  // Two hours of work.
+  late_tickets = Demand { ..demand_of([1, 1, 0, 0]), arrivals: [0, 0, 12, 0] }
   people = [none, some(Size(6)), some(Size(5))].map(backlog => {
     choose_shifts(rules, Demand { ..late_tickets, limits: Limits { backlog } }).size
   })
@@ -236,7 +240,7 @@ test "hours are added for tickets only under a limit, and after the tickets arri
 }
 
 test "a plan for the phones alone is topped up with the hours that the tickets need" {
-  tickets = Demand { ..demand([1, 1, 0, 0], Limits { backlog: 0 }), arrivals: [0, 0, 12, 0] }
+  tickets = Demand { ..demand_of([1, 1, 0, 0], Limits { backlog: 0 }), arrivals: [0, 0, 12, 0] }
   problem = Problem([rule(60, [])], tickets)
   for_phones = search(problem.without_backlog_limit())
   expect for_phones.added.map(each => each.span.start) == [0]
@@ -286,7 +290,7 @@ fn can_beat(rival: [Shift], chosen: [Shift], options: [Shift], need: [Need]) -> 
 
 test "on every small day, no plan has fewer hours, or as many hours and fewer people" {
   for need in every_day(5, [0, 1, 2]) {
-    expect not can_beat(choose_shifts(small_rules(), demand(need)), [], small_shifts(), need)
+    expect not can_beat(choose_shifts(small_rules(), demand_of(need)), [], small_shifts(), need)
   }
 }
 
@@ -304,7 +308,7 @@ fn least_shortage(chosen: [Shift], options: [Shift], more: Int, asked: Demand) -
 
 test "on every small day, two people can't be spread more thinly" {
   for need in every_day(5, [1, 2, 3]) {
-    asked = demand(need, Limits { people: 2 })
+    asked = demand_of(need, Limits { people: 2 })
     chosen = choose_shifts(small_rules(), asked)
     expect shortage(chosen, asked) == least_shortage([], small_shifts(), 2, asked)
   }
@@ -314,7 +318,7 @@ test "however quiet and busy times are mixed, no plan leaves the phones empty fo
   set_time_limit(120s)
   people = each(1..=3)
   for need in every_day(5, [0, 1, 9]) {
-    asked = demand(need, Limits { people })
+    asked = demand_of(need, Limits { people })
     chosen = choose_shifts(small_rules(), asked)
     expect shortage(chosen, asked) == least_shortage([], small_shifts(), people, asked)
   }
@@ -324,7 +328,7 @@ test "people who can only just span the day are placed end to end" {
   need: List<Size> = [2, 2, 3, 4, 5, 7, 8, 7, 8, 12, 13, 12, 8, 11, 6, 6, 5, 5, 3, 2]
   var hour = rule(60, [])
   hour.max_people = 10
-  chosen = choose_shifts([hour], Demand { ..demand([]), need, arrivals: need.map(_ => Size(0)) })
+  chosen = choose_shifts([hour], Demand { ..demand_of([]), need, arrivals: need.map(_ => Size(0)) })
   expect chosen.map(each => each.span.start) == List.filled_by(10, index => index * 60)
 }
 
@@ -333,7 +337,7 @@ test "a draft's shortage is that of its shifts, and topping it up never makes it
   need: [Need; 8],
   people: Need,
 ) {
-  problem = Problem(small_rules(), demand(need, Limits { people }))
+  problem = Problem(small_rules(), demand_of(need, Limits { people }))
   found = search(problem)
   again = topped_up(found, problem)
   expect again.shortage(problem) <= found.shortage(problem)
@@ -350,7 +354,7 @@ test "a draft's shortage is that of its shifts, and topping it up never makes it
 test "a shortage is spread as thinly as it can be when each kind of shift has a limit" {
   var rules = [Kind.one_break.rule(), Kind.overlapping_windows.rule()]
   for index, most in [4, 1] { rules[index].max_people = most }
-  asked = demand([2, 3, 5, 3, 3, 5, 7, 5])
+  asked = demand_of([2, 3, 5, 3, 3, 5, 7, 5])
   expect shortage(choose_shifts(rules, asked), asked) == (0, 1185)
 }
 
@@ -363,10 +367,11 @@ fn exactly(given: Shift) -> Kept {
 test "a kept shift stays though nothing needs it, and its breaks stay though that adds a shift" {
   fixed = shift(0, 120, [(60, 75)])
   rules = [rule(120, [(15, 30, 75)])]
-  expect choose_shifts(rules, Demand { ..demand([0, 0, 0, 0]), kept: [exactly(fixed)] }) == [fixed]
-  expect choose_shifts(rules, Demand { ..demand([0, 0, 1, 0]), kept: [exactly(fixed)] })
+  expect choose_shifts(rules, Demand { ..demand_of([0, 0, 0, 0]), kept: [exactly(fixed)] })
+    == [fixed]
+  expect choose_shifts(rules, Demand { ..demand_of([0, 0, 1, 0]), kept: [exactly(fixed)] })
     == [shift(0, 120, [(30, 45)]), fixed]
-  expect choose_shifts(rules, Demand { ..demand([0, 0, 1, 0]), kept: [hours(0, 120)] }).size == 1
+  expect choose_shifts(rules, Demand { ..demand_of([0, 0, 1, 0]), kept: [hours(0, 120)] }).size == 1
 }
 
 test "every kept shift is in the plan, and counts toward the limits" (
@@ -406,9 +411,9 @@ test "every kept shift is in the plan, and counts toward the limits" (
 test "a kept shift covers minutes that no added shift could" {
   // Every added shift is on its break from 10 to 20 minutes into a half hour.
   rules = [rule(30, [(15, 5, 10)])]
-  fixed = Problem(rules, Demand { ..demand([2, 2]), kept: [exactly(shift(15, 45, [(25, 40)]))] })
+  fixed = Problem(rules, Demand { ..demand_of([2, 2]), kept: [exactly(shift(15, 45, [(25, 40)]))] })
   expect fixed.need == [2, 2, 0, 1, 2, 2, 2, 2, 1, 0, 2, 2]
-  movable = Problem(rules, Demand { ..demand([2, 2]), kept: [hours(15, 45)] })
+  movable = Problem(rules, Demand { ..demand_of([2, 2]), kept: [hours(15, 45)] })
   expect movable.need == [2, 2, 0, 2, 2, 2, 2, 2, 2, 0, 2, 2]
 }
 
@@ -426,7 +431,7 @@ test "on every small day, no other breaks for the kept shifts leave less of a sh
   kept = copy [hours(0, 120), hours(15, 135), hours(0, 120)][more..]
   options = small_shifts()
   for need in every_day(5, [1, 2, 3]) {
-    asked = Demand { ..demand(need, Limits { people: 3, may_add: more > 0 }), kept }
+    asked = Demand { ..demand_of(need, Limits { people: 3, may_add: more > 0 }), kept }
     tries = every_crew(kept, rules).map(crew => least_shortage(crew, options, more, asked))
     expect shortage(choose_shifts(rules, asked), asked) == tries.sorted()[0]
   }
@@ -434,7 +439,7 @@ test "on every small day, no other breaks for the kept shifts leave less of a sh
 
 test "under a limit on the backlog, a kept shift takes its break when there are no tickets" {
   asked = Demand {
-    ..demand([0, 0, 0, 1], Limits { backlog: 0, may_add: each(false, true) }),
+    ..demand_of([0, 0, 0, 1], Limits { backlog: 0, may_add: each(false, true) }),
     arrivals: [0, 0, 9, 0],  // These take all of the last hour's spare time.
     kept: [hours(0, 120), hours(0, 120)],
   }
@@ -466,7 +471,7 @@ fn half_hour(period: Int) -> Span { Span { start: period * 30, end: period * 30 
 
 test "a rush moves a blank break, even if that adds a shift" {
   rules = [rule(120, [(30, 30, 60)]), rule(30, [])]
-  asked = Demand { ..demand([1, 0, 1, 1]), kept: [hours(0, 120)] }
+  asked = Demand { ..demand_of([1, 0, 1, 1]), kept: [hours(0, 120)] }
   expect choose_shifts(rules, asked) == [shift(0, 120, [(30, 60)])]
   expect choose_shifts(rules, Demand { ..asked, rush: [half_hour(1)] })
     == [shift(0, 120, [(60, 90)]), Shift { ..shift(60, 90, []), rule: 1 }]
@@ -476,7 +481,7 @@ test "on every small day with a rush, three people can't be spread more thinly" 
   set_time_limit(120s)
   rush = [half_hour(each(1..=3))]
   for need in every_day(5, [1, 2, 3]) {
-    asked = Demand { ..demand(need, Limits { people: 3 }), rush }
+    asked = Demand { ..demand_of(need, Limits { people: 3 }), rush }
     chosen = choose_shifts(small_rules(), asked)
     expect shortage(chosen, asked) == least_shortage([], small_shifts(rush), 3, asked)
   }
@@ -484,7 +489,7 @@ test "on every small day with a rush, three people can't be spread more thinly" 
 
 // After the rush has begun, a shift of an hour and a half would have to take its break in it.
 fn morning_only() -> Demand {
-  Demand { ..demand([1, 0, 1, 0, 0]), rush: [Span { start: 60, end: 150 }] }
+  Demand { ..demand_of([1, 0, 1, 0, 0]), rush: [Span { start: 60, end: 150 }] }
 }
 
 test "the plan without limits isn't ruled out by tickets that no shift can reach" {
@@ -498,7 +503,7 @@ test "the plan without limits isn't ruled out by a kept shift whose kind can't b
   var hour = rule(60, [])
   hour.max_people = 0
   asked = Demand {
-    ..demand([0, 1, 0, 0]),
+    ..demand_of([0, 1, 0, 0]),
     kept: [hours(15, 105)],
     rush: [half_hour(1), half_hour(3)],
   }
@@ -557,7 +562,7 @@ test "on every small day, one person's breaks can't be placed better, added or k
   rush = half_hour(each(2..=4))
   for middle in every_day(4, [0, 1, 2]) {
     need = [Need(1)] + middle + [Need(1)]
-    asked = Demand { ..demand(need, Limits { people: 1 }), rush: [rush] }
+    asked = Demand { ..demand_of(need, Limits { people: 1 }), rush: [rush] }
     expect_best_breaks(rule(180, [(15, 45, 90), (30, 60, 135)]), asked)
   }
 }
@@ -570,7 +575,7 @@ test "whatever her windows and tickets, one person's breaks can't be placed bett
 ) {
   set_time_limit(120s)
   expect_best_breaks(quarter_hour_rule(breaks), Demand {
-    ..demand(periods.map(each => Need(each.0 % 3)), Limits { people: 1, backlog }),
+    ..demand_of(periods.map(each => Need(each.0 % 3)), Limits { people: 1, backlog }),
     arrivals: periods.map(each => Size(each.1 % 3)),
     rush: if busy is some(period) { [half_hour(period + 1)] } else { [] },
   })
