@@ -1,26 +1,14 @@
 import ./backlog { Backlog, Flow }
 import ./demand { Limits }
-import ./grid { Grid }
+import ./demands {
+  Need, Needs, Workload, demand_of, exactly, half_hour, hours, limited_to, morning_only,
+  small_rules, with_people,
+}
+import ./ranking { cost, rank, shortage, working }
 import ./samples {
   Kind, Kinds, QuarterHourBreaks, Staff, every_placing, kept_shifts, quarter_hour_rule, rule, shift,
 }
-import ./shifts { Kept, Span }
-
-type Need = Int where 0 <= it <= 9
-type Needs = List<Need> where 1 <= it.size <= 8
-
-fn working(shifts: [Shift], minute: Int) -> Int {
-  shifts.count(each => each.span.covers(minute) and not each.breaks.any(b => b.covers(minute)))
-}
-
-fn demand_of(need: [Need], limits: Limits = Limits {}) -> Demand {
-  Demand {
-    need: need.map(people => Size(people)),
-    arrivals: need.map(_ => Size(0)),
-    opening: Backlog(0, 600),
-    limits,
-  }
-}
+import ./shifts { Span }
 
 test "two people take their breaks in turn to keep one on the phones" {
   expect choose_shifts([rule(90, [(15, 30, 45)])], demand_of([1, 1, 1]))
@@ -83,73 +71,11 @@ test "each kind of shift has its own limit, and is used up to it" {
   for index, most in limits { expect chosen.count(one => one.rule == index) == most }
 }
 
-// First the minutes that need someone and have nobody. Then the people who are missing, where a
-// minute that's two short counts as much as four that are one short. If all of the shifts' times
-// keep to a longer `step`, giving it gets the same answer sooner.
-fn shortage(chosen: [Shift], asked: Demand, step: Int = 1) -> (Int, Int) {
-  var empty = 0, squares = 0
-  for minute in 0..asked.open_minutes() by step {
-    (need, people) = (asked.need[minute / 30], working(chosen, minute))
-    if need > 0 and people == 0 { empty += step }
-    squares += max(need - people, 0).pow(2) * step
-  }
-
-  (empty, squares)
-}
-
-// The seconds of ticket work that are left over the backlog's limit.
-fn seconds_over(chosen: [Shift], asked: Demand) -> Int {
-  most = asked.limits.backlog else return 0
-  handle_seconds = asked.opening.handle_seconds
-  var left = asked.opening.tickets * handle_seconds
-  for minute in 0..asked.open_minutes() {
-    if minute % 30 == 0 { left += asked.arrivals[minute / 30] * handle_seconds }
-    left = max(left - max(working(chosen, minute) - asked.need[minute / 30], 0) * 60, 0)
-  }
-
-  max(left - most * handle_seconds, 0)
-}
-
-// The scheduled minutes, and then the people.
-fn cost(chosen: [Shift]) -> (Int, Int) { (chosen.sum(each => each.span.length()), chosen.size) }
-
-// How a plan ranks. Lower is better.
-fn rank(chosen: [Shift], asked: Demand) -> ((Int, Int), Int, (Int, Int)) {
-  (shortage(chosen, asked), seconds_over(chosen, asked), cost(chosen))
-}
-
-// The same rules, with each kind limited to as many as this plan has, and `slack` more.
-fn limited_to(chosen: [Shift], take rules: List<ShiftRule>, slack: Int = 0) -> List<ShiftRule> {
-  for index, edit each in rules {
-    each.max_people = chosen.count(one => one.rule == index) + slack
-  }
-
-  rules
-}
-
-fn Demand.with_people(self, people: Size) -> Demand {
-  Demand { ..self, limits: Limits { ..@limits, people } }
-}
-
-// A day for tests to generate. Shifts of half an hour are always permitted, so that there are
-// hours to trade against people.
-data Workload { kinds: Kinds, need: [Need; 5], arrivals: [Need; 5], waiting: Need, backlog: Need? }
-
-fn Workload.rules(self) -> List<ShiftRule> { @kinds.map(kind => kind.rule()) + [rule(30, [])] }
-
-fn Workload.demand(self) -> Demand {
-  Demand {
-    ..demand_of(@need, Limits { backlog: @backlog }),
-    arrivals: @arrivals.map(tickets => Size(tickets)),
-    opening: Backlog(@waiting, 600),
-  }
-}
-
 test "limits on people that a plan keeps never get a worse one" (day: Workload, has_slack: Bool) {
   set_time_limit(120s)
   asked = day.demand()
   unlimited = choose_shifts(day.rules(), asked)
-  total = asked.with_people(unlimited.size + Int(has_slack))
+  total = with_people(asked, unlimited.size + Int(has_slack))
   limited = limited_to(unlimited, day.rules(), Int(has_slack))
   expect rank(choose_shifts(day.rules(), total), asked) <= rank(unlimited, asked)
   expect rank(choose_shifts(limited, asked), asked) <= rank(unlimited, asked)
@@ -165,7 +91,7 @@ test "a total that a plan keeps never gets a worse one, whatever each kind's lim
   var rules = day.rules()
   for index, edit each in rules { each.max_people = most[index] }
   before = choose_shifts(rules, asked)
-  expect rank(choose_shifts(rules, asked.with_people(before.size)), asked) <= rank(before, asked)
+  expect rank(choose_shifts(rules, with_people(asked, before.size)), asked) <= rank(before, asked)
 }
 
 test "a plan that keeps the limits is never ruled out unseen" (day: Workload, most: [Need?; 4]) {
@@ -174,49 +100,8 @@ test "a plan that keeps the limits is never ruled out unseen" (day: Workload, mo
   for index, edit each in rules { each.max_people = most[index] }
   looser = Problem(rules, day.demand())
   found = best_draft(looser)
-  tightest = Problem(limited_to(found.added, rules), day.demand().with_people(found.added.size))
+  tightest = Problem(limited_to(found.added, rules), with_people(day.demand(), found.added.size))
   expect found.keeps_limits(tightest) and might_keep_limits(looser, tightest)
-}
-
-test "the plan without limits is ruled out just when the people are too few, by either limit" {
-  people = each(0..=6)
-  var too_long = rule(480, []), hour = rule(60, [])
-
-  // Two more people would clear these.
-  var asked = Demand { ..demand_of([3, 3]), arrivals: [0, 6] }
-  asked.limits.backlog = each(none, some(Size(0)))
-  if each(true, false) { hour.max_people = people } else { asked.limits.people = people }
-  problem = Problem([too_long, hour], asked)
-  enough = if asked.limits.backlog is none { 3 } else { 5 }
-  expect might_keep_limits(problem.without_limits_on_people(), problem) == (people >= enough)
-}
-
-// The minutes of work that the phones and the backlog's limit ask for.
-fn minutes_asked(asked: Demand) -> Int {
-  tickets = asked.opening.tickets + asked.arrivals.sum()
-  over = if asked.limits.backlog is some(most) { max(tickets - most, 0) } else { 0 }
-  asked.need.sum() * 30 + over * asked.opening.handle_seconds / 60
-}
-
-test "no time goes into a plan that has more work than the limits have people for" (day: Workload) {
-  asked = day.demand()
-  most_each = day.rules()
-      .map(each => each.length.minutes - each.breaks.sum(taken => taken.minutes))
-      .max()
-    else panic("a desk has a kind of shift")
-  for people in 0..minutes_asked(asked).ceil_div(most_each) {
-    problem = Problem(day.rules(), asked.with_people(people))
-    expect not might_keep_limits(problem.without_limits_on_people(), problem)
-  }
-}
-
-test "the hours that the limits have room for go by each kind's limit and breaks" {
-  people = each(3..=9)
-  var long = rule(120, [])
-  long.max_people = each(0, 1)
-  problem = Problem([rule(60, [(30, 15, 15)]), long], demand_of([2, 2, 2, 2], Limits { people }))
-  enough = if long.max_people == 0 { 8 } else { 5 }
-  expect might_keep_limits(problem.without_limits_on_people(), problem) == (people >= enough)
 }
 
 test "a limit on people may be as large as a number can be" {
@@ -263,9 +148,6 @@ fn every_day(periods: Int, levels: [Need]) -> List<List<Need>> {
   if periods == 0 { return [[]] }
   every_day(periods - 1, levels).flat_map(earlier => levels.map(level => earlier + [level]))
 }
-
-// These are few enough that every plan can be tried on a small day, which has five half hours.
-fn small_rules() -> List<ShiftRule> { [rule(60, []), rule(120, [(15, 30, 75)])] }
 
 // Every shift that may be added to a small day.
 fn small_shifts(rush: [Span] = []) -> List<Shift> {
@@ -358,12 +240,6 @@ test "a shortage is spread as thinly as it can be when each kind of shift has a 
   expect shortage(choose_shifts(rules, asked), asked) == (0, 1185)
 }
 
-fn hours(start: Int, end: Int) -> Kept { Kept { rule: 0, span: Span { start, end }, breaks: none } }
-
-fn exactly(given: Shift) -> Kept {
-  Kept { rule: given.rule, span: given.span, breaks: given.breaks }
-}
-
 test "a kept shift stays though nothing needs it, and its breaks stay though that adds a shift" {
   fixed = shift(0, 120, [(60, 75)])
   rules = [rule(120, [(15, 30, 75)])]
@@ -406,15 +282,6 @@ test "every kept shift is in the plan, and counts toward the limits" (
   if room is some(more) { expect added.size <= more }
   if room_in_first is some(more) { expect added.count(one => one.rule == 0) <= more }
   expect added.all(one => one.span.start % 30 == 0 or one.span.end == 150)
-}
-
-test "a kept shift covers minutes that no added shift could" {
-  // Every added shift is on its break from 10 to 20 minutes into a half hour.
-  rules = [rule(30, [(15, 5, 10)])]
-  fixed = Problem(rules, Demand { ..demand_of([2, 2]), kept: [exactly(shift(15, 45, [(25, 40)]))] })
-  expect fixed.need == [2, 2, 0, 1, 2, 2, 2, 2, 1, 0, 2, 2]
-  movable = Problem(rules, Demand { ..demand_of([2, 2]), kept: [hours(15, 45)] })
-  expect movable.need == [2, 2, 0, 2, 2, 2, 2, 2, 2, 0, 2, 2]
 }
 
 // Every way for these people to take their breaks.
@@ -463,11 +330,9 @@ test "limits do no harm between runs that keep the same shifts" (
   expect shortage(unlimited, asked) <= shortage(for_phones, asked)
 
   limited = limited_to(unlimited, rules)
-  expect rank(choose_shifts(limited, asked.with_people(unlimited.size)), asked)
+  expect rank(choose_shifts(limited, with_people(asked, unlimited.size)), asked)
     <= rank(unlimited, asked)
 }
-
-fn half_hour(period: Int) -> Span { Span { start: period * 30, end: period * 30 + 30 } }
 
 test "a rush moves a blank break, even if that adds a shift" {
   rules = [rule(120, [(30, 30, 60)]), rule(30, [])]
@@ -485,32 +350,6 @@ test "on every small day with a rush, three people can't be spread more thinly" 
     chosen = choose_shifts(small_rules(), asked)
     expect shortage(chosen, asked) == least_shortage([], small_shifts(rush), 3, asked)
   }
-}
-
-// After the rush has begun, a shift of an hour and a half would have to take its break in it.
-fn morning_only() -> Demand {
-  Demand { ..demand_of([1, 0, 1, 0, 0]), rush: [Span { start: 60, end: 150 }] }
-}
-
-test "the plan without limits isn't ruled out by tickets that no shift can reach" {
-  limits = Limits { people: 2, backlog: 0 }
-  asked = Demand { ..morning_only(), arrivals: [0, 0, 0, 0, 9], limits }
-  problem = Problem([Kind.fixed_break.rule()], asked)
-  expect might_keep_limits(problem.without_limits_on_people(), problem)
-}
-
-test "the plan without limits isn't ruled out by a kept shift whose kind can't be added" {
-  var hour = rule(60, [])
-  hour.max_people = 0
-  asked = Demand {
-    ..demand_of([0, 1, 0, 0]),
-    kept: [hours(15, 105)],
-    rush: [half_hour(1), half_hour(3)],
-  }
-
-  problem = Problem([rule(90, [(30, 45, 45)]), hour], asked)
-  expect problem.grid.shapes[0].starts == []
-  expect might_keep_limits(problem.without_limits_on_people(), problem)
 }
 
 test "no shift is added for tickets that arrive after it has ended" {
@@ -542,7 +381,7 @@ test "limits do no harm between runs with the same rush" (day: Workload, staff: 
   for_phones = choose_shifts(rules, Demand { ..asked, limits: Limits {} })
   expect shortage(unlimited, asked) <= shortage(for_phones, asked)
 
-  total = asked.with_people(unlimited.size)
+  total = with_people(asked, unlimited.size)
   limited = limited_to(unlimited, rules)
   expect might_keep_limits(looser, Problem(limited, total))
   expect rank(choose_shifts(limited, total), asked) <= rank(unlimited, asked)
