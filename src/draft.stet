@@ -165,3 +165,13 @@ pub fn Draft.score(self, problem: Problem) -> Score {
     crowding: @on_break.sum(people => people * people),
   }
 }
+
+// A tie goes to the first.
+pub fn better(problem: Problem, take one: Draft, take other: Draft) -> Draft {
+  claim result.score(problem) <= one.score(problem)
+    and result.score(problem) <= other.score(problem)
+  claim result.shortage(problem) <= one.shortage(problem)
+  claim result.empty_slots(problem) == min(one.empty_slots(problem), other.empty_slots(problem))
+
+  if other.score(problem) < one.score(problem) { other } else { one }
+}

@@ -1,5 +1,6 @@
 // Puts the steps together, from a day's volumes to its plan.
 import ./backlog { Backlog, Ledger, adds_up, completes_none_early }
+import ./choice
 import ./clock { period_minutes }
 import ./coverage {
   Duty, Headcount, Shortfall, are_in_order, is_counted, is_real, misses_no_shortage,
@@ -7,7 +8,6 @@ import ./coverage {
 import ./demand { Demand, Limits }
 import ./desk { Desk }
 import ./rush { Rush }
-import ./search
 import ./service { Service }
 import ./shifts { Kept, is_permitted }
 import ./ticket_work { work_done }
@@ -102,7 +102,7 @@ pub fn plan_day(
 
   need = day.periods.map(period => desk.people_needed(period))
   arrivals = day.arrivals()
-  shifts = search.choose_shifts(desk.shifts, Demand {
+  shifts = choice.choose_shifts(desk.shifts, Demand {
     need,
     arrivals,
     opening,

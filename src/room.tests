@@ -1,4 +1,4 @@
-// That no plan is wrongly ruled out is tested on generated days in search.tests.
+// That no plan is wrongly ruled out is tested on generated days in choice.tests.
 import ./demand { Demand, Limits }
 import ./demands { Workload, demand_of, half_hour, hours, morning_only, with_people }
 import ./samples { Kind, rule }

@@ -1,145 +1,30 @@
-// Chooses a day's shifts, by a local search that finds good plans but can't promise the best.
-// It works in the grid's slots, and returns minutes.
+// The local search, which finds a good draft under one set of limits, but can't promise the best.
+// It works in the grid's slots.
 import random { Rng }
-import ./demand { Demand }
-import ./desk { ShiftRule }
-import ./draft { Cost, Draft, Placing, Score }
-import ./grid { Grid, Offer, Worth }
+import ./draft { Cost, Draft, Placing, Score, better }
+import ./grid { Offer, Worth }
 import ./problem { Problem }
-import ./room { might_keep_limits }
-import ./shifts { Kept, Shift, is_permitted }
+import ./shifts { Shift }
 
 const most_swapped = 3  // How many shifts a round may take out.
 const retries = 3
 const seed = 1  // It's fixed, so the same input always gives the same plan.
 
-pub fn choose_shifts(rules: [ShiftRule], demand: Demand) -> List<Shift> {
-  claim every shift in result { is_permitted(shift, rules, demand.open_minutes()) }
-  claim every shift in result { not shift.has_break_in(demand.rush) }
-  claim every each in demand.kept { each.times_met(result) >= each.times_in(demand.kept) }
+pub fn local_search(problem: Problem) -> Draft {
+  var rng = random.new(seed)
+  var best = attempt_with_retries(problem, edit rng)
+  settle(edit best, problem, edit rng)
+  stagger(edit best, problem)
+  if best.shortage(problem).empty_slots == 0 { return best }
 
-  problem = Problem(rules, demand)
-
-  // With nothing to add, limits on people would only have the day searched again.
-  best =
-    best_draft(if demand.limits.may_add { problem } else { problem.without_limits_on_people() })
-  chosen = in_order(demand.kept, best, problem.grid)
-  if not chosen.all(shift => shift.follows(rules, demand.open_minutes())) {
-    panic("the search proposed a shift that isn't permitted")
-  }
-
-  if chosen.any(shift => shift.has_break_in(demand.rush)) {
-    panic("the search proposed a break in the rush")
-  }
-
-  chosen
-}
-
-// A draft's shifts, in minutes and in the report's order. What was given of a kept shift comes
-// straight from `kept`, so that no slip in the search can change it.
-fn in_order(kept: [Kept], draft: Draft, grid: Grid) -> List<Shift> {
-  claim every each in kept { each.times_met(result) >= each.times_in(kept) }
-
-  var chosen = List<Shift>()
-  for index, one in kept {
-    invariant every each in kept { each.times_met(chosen) >= each.times_in(kept[..index]) }
-
-    chosen.push(one.shift(grid.in_minutes(draft.kept[index]).breaks))
-  }
-
-  chosen += draft.added.map(shift => grid.in_minutes(shift))
-
-  // The sort is stable, so a saved plan that's kept again comes out in the same order.
-  chosen.sort_by(shift => (shift.span.start, shift.span.end, shift.breaks.map(span => span.start)))
-  chosen
-}
-
-fn best_draft(problem: Problem) -> Draft {
-  // A limit on the backlog never leaves the phones shorter than they'd be without it.
-  claim if best_for_phones(problem.without_backlog_limit()) returns unlimited {
-    result.shortage(problem) <= unlimited.shortage(problem)
-  }
-
-  if problem.demand.limits.backlog is none { return best_for_phones(problem) }
-  best_within_limits(problem, phones_first)
-}
-
-// Limits on people that a plan already keeps never get a worse one. That `might_keep_limits` is
-// true of every such plan is only tested.
-pub proof fn kept_limits_do_no_harm(problem: Problem) {
-  claim if best_draft(problem.without_limits_on_people()) returns unlimited {
-    if best_draft(problem) returns limited {
-      if unlimited.keeps_limits(problem)
-          and might_keep_limits(problem.without_limits_on_people(), problem) {
-        limited.score(problem) <= unlimited.score(problem)
-      }
-    }
-  }
-}
-
-// For a problem that has no limit on the backlog.
-fn best_for_phones(problem: Problem) -> Draft { best_within_limits(problem, search) }
-
-// A limit on people changes the search's path, and can lead it away from a plan that keeps the
-// limit anyway. So the day is also planned with fewer limits.
-fn best_within_limits(problem: Problem, plan: fn(Problem) -> Draft) -> Draft {
-  claim if plan(problem) returns own { result.score(problem) <= own.score(problem) }
-  claim every looser in [problem.without_total_limit(), problem.without_limits_on_people()] {
-    if might_keep_limits(looser, problem)
-        and plan(looser) returns other
-        and other.keeps_limits(problem) {
-      result.score(problem) <= other.score(problem)
-    }
-  }
-
-  by_kind = problem.without_total_limit()
-  unlimited = problem.without_limits_on_people()
-  var best = plan(problem)
-  if by_kind != problem and might_keep_limits(by_kind, problem) {
-    best = better_within_limits(problem, best, plan(by_kind))
-  }
-
-  if unlimited != by_kind and might_keep_limits(unlimited, problem) {
-    best = better_within_limits(problem, best, plan(unlimited))
-  }
-
-  best
-}
-
-fn better_within_limits(problem: Problem, take best: Draft, take other: Draft) -> Draft {
-  claim result.score(problem) <= best.score(problem)
-  claim if other.keeps_limits(problem) { result.score(problem) <= other.score(problem) }
-
-  if other.keeps_limits(problem) { better(problem, best, other) } else { best }
-}
-
-// For a problem that has a limit on the backlog.
-fn phones_first(problem: Problem) -> Draft {
-  claim if best_for_phones(problem.without_backlog_limit()) returns unlimited {
-    result.shortage(problem) <= unlimited.shortage(problem)
-  }
-
-  first = search(problem)
-  if first.shortage(problem).is_zero() { return first }
-
-  // Looking for time for tickets can lead the search away from a tight fit for the phones. So fit
-  // the phones alone, and then see what can be done for the tickets from there.
-  for_phones = best_for_phones(problem.without_backlog_limit())
-  if first.shortage(problem) <= for_phones.shortage(problem) { return first }
-  better(problem, for_phones, topped_up(for_phones, problem))
-}
-
-fn better(problem: Problem, take one: Draft, take other: Draft) -> Draft {
-  claim result.score(problem) <= one.score(problem)
-    and result.score(problem) <= other.score(problem)
-  claim result.shortage(problem) <= one.shortage(problem)
-  claim result.empty_slots(problem) == min(one.empty_slots(problem), other.empty_slots(problem))
-
-  if other.score(problem) < one.score(problem) { other } else { one }
+  // The busy times draw people away from the quiet ones. So span as much of the day as possible
+  // with one person on the phones, and only then add the rest.
+  spanning = attempt_with_retries(problem.with_need_of_one(), edit rng)
+  better(problem, best, topped_up(spanning, problem))
 }
 
 // Adds any shifts that would help and that the limits have room for, and fits the rest around them.
-fn topped_up(take draft: Draft, problem: Problem) -> Draft {
+pub fn topped_up(take draft: Draft, problem: Problem) -> Draft {
   var rng = random.new(seed)
   fill(edit draft, problem, Weights(problem), Round { measure: :per_hour, budget: none }, edit rng)
   settle(edit draft, problem, edit rng)
@@ -147,36 +32,24 @@ fn topped_up(take draft: Draft, problem: Problem) -> Draft {
   draft
 }
 
-fn search(problem: Problem) -> Draft {
-  var rng = random.new(seed)
-  var best = best_try(problem, edit rng)
-  settle(edit best, problem, edit rng)
-  stagger(edit best, problem)
-  if best.shortage(problem).empty_slots == 0 { return best }
-
-  // The busy times draw people away from the quiet ones. So span as much of the day as possible
-  // with one person on the phones, and only then add the rest.
-  spanning = best_try(problem.with_need_of_one(), edit rng)
-  better(problem, best, topped_up(spanning, problem))
-}
-
 // A tight fit is easy to miss, so try again before telling the manager that she's short.
-fn best_try(problem: Problem, edit rng: Rng) -> Draft {
-  claim every explore(_, _) returned tried { result.score(problem) <= tried.score(problem) }
-  claim result.score(problem).meets_demand() or explore.calls.size > retries
+fn attempt_with_retries(problem: Problem, edit rng: Rng) -> Draft {
+  claim every attempt(_, _) returned tried { result.score(problem) <= tried.score(problem) }
+  claim result.score(problem).meets_demand() or attempt.calls.size > retries
 
-  var best = explore(problem, edit rng)
+  var best = attempt(problem, edit rng)
   for _ in 0..retries {
     if best.score(problem).meets_demand() { break }
-    best = better(problem, best, explore(problem, edit rng))
+    best = better(problem, best, attempt(problem, edit rng))
   }
 
   best
 }
 
-// Swaps a few shifts at a time. Once a plan meets the demand, it only tries cheaper ones. A slot
-// that's left short gains weight in each round, until covering it beats covering something else.
-fn explore(problem: Problem, edit rng: Rng) -> Draft {
+// Builds a draft from nothing but the kept shifts, and then swaps a few shifts at a time. Once a
+// plan meets the demand, it only tries cheaper ones. A slot that's left short gains weight in each
+// round, until covering it beats covering something else.
+fn attempt(problem: Problem, edit rng: Rng) -> Draft {
   var draft = Draft(problem), weights = Weights(problem)
   for index in problem.movable { _ = refit(edit draft, problem, index, weights, edit rng) }
   fill(edit draft, problem, weights, Round { measure: :per_hour, budget: none }, edit rng)
