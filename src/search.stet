@@ -1,5 +1,5 @@
 // The local search, which finds a good draft under one set of limits, but can't promise the best.
-// It works in the grid's slots.
+// It works in the grid's slots. Changing any constant here changes which plans are found.
 import random { Rng }
 import ./draft { Cost, Draft, Placing, Score, better }
 import ./grid { Offer, Worth }
@@ -138,7 +138,11 @@ fn shuffle_breaks(
       return refit(edit draft, problem, index, weights, edit rng)
     }
 
-    draft.move_breaks(problem.grid, index, _ => Worth(problem.grid.slots, _ => rng.below(64)))
+    draft.move_breaks(
+      problem.grid,
+      index,
+      _ => Worth(problem.grid.slots, _ => rng.below(worth_scale)),
+    )
   })
 }
 
@@ -152,10 +156,17 @@ fn refit(
   draft.move_breaks(problem.grid, index, rest => weighted_worth(rest, problem, weights, edit rng))
 }
 
+// Each of a draft's first few hundred shifts earns it many rounds, and the rest only a few. That
+// keeps a day of 5,000 shifts to seconds. Giving 1,000 of them the full rounds takes over twice as
+// long, and saves under 0.1% of the hours.
+const most_fully_searched = 300
+const rounds_per_shift = 10
+const extra_rounds_if_full = 1000
+
 // A fixed amount of work, and not a time limit, so that the plan doesn't depend on the machine.
 fn rounds(draft: Draft, problem: Problem) -> Int {
   shifts = draft.added.size + problem.movable.size
-  1000 * min(shifts, 300) + 10 * shifts
+  rounds_per_shift * shifts + extra_rounds_if_full * min(shifts, most_fully_searched)
 }
 
 // How much it matters to cover each slot, and to have spare time for tickets. `empty` is added to
@@ -194,11 +205,18 @@ fn Measure.value(self, worth: Int, length: Int) -> F64 {
   }
 }
 
+// Hours rank before people, so only one round in twenty usually goes by the person. That's enough
+// to trade some short shifts for long ones, and without it, plans tend to have a few more people.
+// Once people have run out, neither measure is favored.
+const per_person_chance = 0.05
+const per_person_chance_if_scarce = 0.5
+
 // It's usually hours that have to be saved, but when people run out, long shifts get more done.
 fn choose_measure(problem: Problem, best: Score, edit rng: Rng) -> Measure {
   is_scarce = problem.demand.limits.people == best.cost.people
   if is_scarce and not best.meets_demand() { return :per_person }
-  if rng.chance(if is_scarce { 0.5 } else { 0.05 }) { :per_person } else { :per_hour }
+  chance = if is_scarce { per_person_chance_if_scarce } else { per_person_chance }
+  if rng.chance(chance) { :per_person } else { :per_hour }
 }
 
 // Of a few shifts drawn at random, finds the one that does least.
@@ -240,6 +258,12 @@ fn fill(edit draft: Draft, problem: Problem, weights: Weights, round: Round, edi
   }
 }
 
+// A slot's worth is scaled up, so that a random part can be added in whole numbers. That part is
+// under a quarter of the rest, so it only reorders slots whose worth is close. Its exact size
+// matters little to the hours that are found.
+const worth_scale = 64
+const worth_noise = 16
+
 // What one more person would be worth in each slot.
 fn weighted_worth(draft: Draft, problem: Problem, weights: Weights, edit rng: Rng) -> Worth {
   excess = draft.excess(problem)
@@ -253,7 +277,7 @@ fn weighted_worth(draft: Draft, problem: Problem, weights: Weights, edit rng: Rn
     }
 
     // The random part breaks ties, so that a round doesn't just put back what it took out.
-    value * (64 + rng.below(16))
+    value * (worth_scale + rng.below(worth_noise))
   })
 }
 
