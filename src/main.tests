@@ -10,142 +10,19 @@ const desk_json = `{"call_handle_seconds": 180, "ticket_handle_seconds": 600, `
 
 const day_csv = "time,calls,tickets\n09:00,20,2\n09:30,5,1\n10:00,10,4\n"
 
-fn with_tool(scene: fn()) {
-  scenarios.run(main, autostart: false, files: [("day", day_csv), ("desk", desk_json)], scene)
+// Only this file can name `main`, so command.tests gets its machines from here.
+pub fn with_files(files: [(Str, [u8])], scene: fn()) {
+  scenarios.run(main, autostart: false, files: files, scene)
 }
+
+fn with_tool(scene: fn()) { with_files([("day", day_csv), ("desk", desk_json)], scene) }
 
 fn refused(message: Str) -> CommandResult {
   CommandResult { exit_code: 2, stderr: "shift-shapes: {message}\n" }
 }
 
-const small_report: [u8] = embed "../test/small_report.txt"
-
-test "the whole report" with scenarios {
-  with_tool(() => {
-    expect run_command("day desk") == CommandResult { stdout: small_report.utf8_lossy() }
-  })
-}
-
-test "a day that no shift fits is shown as understaffed, and exits with 1" with scenarios {
-  with_tool(() => {
-    write_file("short", "day,time,calls,tickets\nSat\u{1b},23:30,5,0\nSat\u{1b},00:00,5,0")
-    run = run_command("short desk")
-    expect run.exit_code == 1
-    expect run.stdout.starts_with("== Sat\u{fffd}, 23:30-00:30 ==\nShifts: 0,")
-    expect run.stdout.contains("Understaffed: 60 minutes\n")
-    expect run.stdout.contains("Every permitted shift is longer than this day.\n")
-    expect run.stdout.contains("Short\n23:30-00:30     2       0      2\n")
-  })
-}
-
-test "the plan and its service follow the desk's target" with scenarios {
-  with_tool(() => {
-    write_file("strict", desk_json.replace(": 80", ": 95").replace(": 20", ": 5"))
-    report = run_command("day strict").stdout
-    expect report.contains(" answered within 5 s (target 95%)\n")
-    expect report.contains("\n09:00     20     6       6        0       0    98.3%    94.5%  ")
-  })
-}
-
-// Plans a day from 09:00 that has these calls and no tickets. `settings` go in the desk's file.
-fn run_calls(calls: [F64], settings: Str, shifts: Str, options: Str = "") -> CommandResult {
-  var rows = "time,calls,tickets\n"
-  for period, count in calls { rows.add("{clock.time_text(540 + period * 30)},{count},0\n") }
-  write_file("calls", rows)
-  write_file("settings", "\{{settings}, \"ticket_handle_seconds\": 720, \"shifts\": [{shifts}]}")
-  run_command("calls settings {options}")
-}
-
 fn report_with(exit_code: u8, report: [u8]) -> CommandResult {
   CommandResult { exit_code, stdout: report.utf8_lossy() }
-}
-
-const at_once = `"call_handle_seconds": 180, "answer_within_seconds": 0`
-const tie_report: [u8] = embed "../test/tie_report.txt"
-const lowest_target_report: [u8] = embed "../test/lowest_target_report.txt"
-
-test "one person is enough if she meets the target exactly" with scenarios {
-  with_tool(() => {
-    expect run_calls([8.0, 8.1], at_once + `, "answer_percent": 20`, `{"length": "0:30"}`)
-      == report_with(0, tie_report)
-    expect run_calls([9.9], at_once + `, "answer_percent": 1`, `{"length": "0:30"}`)
-      == report_with(0, lowest_target_report)
-  })
-}
-
-test "--max-people leaves the busiest half hour short" with scenarios {
-  with_tool(() => {
-    run = run_command("day desk --max-people 3")
-    expect run.exit_code == 1
-    expect run.stdout.contains("Short\n09:00-09:30     4       3      1\n")
-    expect run.stdout.contains("###!\n")
-  })
-}
-
-const six_minute_calls =
-  `"call_handle_seconds": 360, "answer_percent": 80, "answer_within_seconds": 20`
-
-const quiet_close_report: [u8] = embed "../test/quiet_close_report.txt"
-const quiet_break_report: [u8] = embed "../test/quiet_break_report.txt"
-const one_person_report: [u8] = embed "../test/one_person_report.txt"
-
-test "with too few people, someone still stays for a quiet last half hour" with scenarios {
-  with_tool(() => {
-    expect run_calls([40.0, 40.0, 2.0], six_minute_calls, `{"length": "1:00"}`, "--max-people 10")
-      == report_with(1, quiet_close_report)
-  })
-}
-
-test "with too few people, they don't all take their break in a quiet half hour" with scenarios {
-  shift = `{"length": "2:00", `
-    + `"breaks": [{"minutes": 30, "earliest_start": "0:30", "latest_start": "1:00"}]}`
-  with_tool(() => {
-    expect run_calls([20.0, 2.0, 20.0, 20.0], six_minute_calls, shift, "--max-people 4")
-      == report_with(1, quiet_break_report)
-  })
-}
-
-test "a half hour that has to be left empty is shown as understaffed" with scenarios {
-  with_tool(() => {
-    expect run_calls([2.0, 3.0, 4.0], six_minute_calls, `{"length": "1:00"}`, "--max-people 1")
-      == report_with(1, one_person_report)
-  })
-}
-
-const kept_limit_report: [u8] = embed "../test/kept_limit_report.txt"
-
-test "a --max-people that the plan already keeps adds no hours" with scenarios {
-  options = each("", "--max-people 10")
-  shifts = `{"length": "0:30"}, {"length": "1:00"}, {"length": "2:00"}`
-  with_tool(() => {
-    expect run_calls([5.0, 2.0, 20.0, 30.0], six_minute_calls, shifts, options)
-      == report_with(0, kept_limit_report)
-  })
-}
-
-test "--max-backlog adds shifts, but the phones come first" with scenarios {
-  with_tool(() => {
-    cleared = run_command("day desk --max-backlog 0")
-    expect cleared.exit_code == 0 and cleared.stdout.contains("Shifts: 5,")
-    expect cleared.stdout.contains("7 completed = 0 carried forward\n")
-    limited = run_command("day desk --max-backlog 1 --max-people 4")
-    expect limited.exit_code == 1 and limited.stdout.contains("Understaffed: never")
-    expect limited.stdout.contains("= 4 carried forward, which is 3 over the limit\n")
-  })
-}
-
-fn lines_starting(run: CommandResult, start: Str) -> List<Text> {
-  run.stdout.lines().filter(line => line.starts_with(start)).map(line => "{line}")
-}
-
-test "the backlog starts at --backlog, and is carried from day to day" with scenarios {
-  with_tool(() => {
-    write_file("week", "day,time,calls,tickets\nMon,09:00,0,3\nTue,09:00,0,4")
-    expect lines_starting(run_command("week desk --backlog 10"), "Tickets:") == [
-      "Tickets: 10 waiting + 3 arrived - 0 completed = 13 carried forward",
-      "Tickets: 13 waiting + 4 arrived - 0 completed = 17 carried forward",
-    ]
-  })
 }
 
 // Plans days of one half hour, each given as its calls and tickets, with one person at most.
@@ -160,47 +37,6 @@ fn run_short_days(days: [(Int, Int)], options: Str) -> CommandResult {
   for day, (calls, tickets) in days { rows.add("{day},09:00,{calls},{tickets}\n") }
   write_file("days", rows)
   run_command("days slow {options}")
-}
-
-test "a ticket takes the desk's time, and unfinished work goes on the next day" with scenarios {
-  with_tool(() => {
-    run = run_short_days([(0, 1), (0, 0), (0, 0)], "--backlog 1 --max-backlog 0")
-    expect lines_starting(run, "Tickets:") == [
-      "Tickets: 1 waiting + 1 arrived - 0 completed = 2 carried forward, which is 2 over the limit",
-      "Tickets: 2 waiting + 0 arrived - 1 completed = 1 carried forward, which is 1 over the limit",
-      "Tickets: 1 waiting + 0 arrived - 1 completed = 0 carried forward",
-    ]
-  })
-}
-
-test "each day's whole report is printed, with a blank line between" with scenarios {
-  with_tool(() => {
-    first = run_short_days([(1, 2)], "").stdout
-    second = run_short_days([(5, 0)], "--backlog 2").stdout.replace("== 0,", "== 1,")
-    expect run_short_days([(1, 2), (5, 0)], "").stdout == "{first}\n{second}"
-  })
-}
-
-test "one understaffed day exits with 1, wherever it comes" with scenarios {
-  busy = each(0..3)
-  with_tool(() => {
-    var days = [(1, 0), (1, 0), (1, 0)]
-    expect run_short_days(days, "").exit_code == 0
-    days[busy] = (5, 0)
-    run = run_short_days(days, "")
-    expect run.exit_code == 1
-    expect lines_starting(run, "Understaffed:") == List.filled_by(
-      3,
-      day => "Understaffed: {if day == busy { "30 minutes" } else { "never" }}",
-    )
-  })
-}
-
-test "a day over the backlog's limit exits with 1, though the next catches up" with scenarios {
-  with_tool(() => {
-    expect run_short_days([(0, 1), (0, 0)], "--max-backlog 0").exit_code == 1
-    expect run_short_days([(0, 1), (0, 0)], "--max-backlog 1").exit_code == 0
-  })
 }
 
 test "bad input is refused with its file's name, and nothing is planned" with scenarios {
