@@ -20,6 +20,14 @@ test "the example is read" {
   expect desk.people_needed(Period { calls: 50.0, tickets: 0 }) == 14
 }
 
+test "a shift with no breaks may leave them out, or give an empty list" {
+  text = `{"call_handle_seconds": 180, "ticket_handle_seconds": 600, "answer_percent": 80, `
+    + `"answer_within_seconds": 20, "shifts": [`
+    + each(`{"length": "0:30"}`, `{"length": "0:30", "breaks": []}`)
+    + "]}"
+  expect parse(text).shifts == [ShiftRule { length: Hours { minutes: 30 }, max_people: none }]
+}
+
 fn need_for_50_calls(percent: Str, within_seconds: Int) -> Size {
   desk =
     parse(example_text().replace(": 20,", ": {within_seconds},").replace(": 80", ": {percent}"))
