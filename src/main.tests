@@ -2,7 +2,8 @@
 // main_*.tests file.
 import server/scenarios { start_command }
 import ./command {
-  desk_json, refused, run_on, run_plan, small_day, small_desk, small_shift, volumes_csv,
+  csv_with, desk_json, one_hour, refused, run_on, run_plan, small_day, small_desk, small_shift,
+  volumes_csv,
 }
 
 // Only this file can name `main`, so command.tests gets its machines from here.
@@ -44,6 +45,18 @@ test "bad input is refused with its file's name, and nothing is planned" with sc
   expect run_on([("day", rows), ("perfect", perfect)], "day perfect")
     == refused(`perfect: "answer_percent": must be at least 1 and below 100: write 80 for 80%`)
   expect run_on([("day", rows)], "day").exit_code == 2
+}
+
+test "a missing half hour is refused, and isn't taken for a quiet one" with scenarios {
+  rows = "time,calls,tickets\n09:00,1,0\n10:00,3,0\n"
+  expect run_on([("day", rows), ("desk", desk_json([one_hour()]))], "day desk")
+    == refused("day: line 3: expected 09:30, as a day has a row for each half hour")
+}
+
+test "between bars, 1.500 calls need just one person" with scenarios {
+  rows = "time|calls|tickets\n09:00|1.500|0\n09:30|1|0\n"
+  expect run_on([("day", rows), ("desk", desk_json([one_hour()]))], "day desk --csv")
+    == csv_with(0, ",09:00,1:00,1,,\n")
 }
 
 test "a target of 0.8 is refused, since it means 80% in a spreadsheet" with scenarios {

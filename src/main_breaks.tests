@@ -45,6 +45,8 @@ test "if --no-breaks rules out every shift, the day is shown as understaffed" wi
   run = run_plan([small_day()], small_desk(), "--no-breaks 09:30-10:00")
   expect run.exit_code == 1 and run.stdout.contains("\nShifts: 0,")
   expect run.stdout.contains("\nUnderstaffed: 90 minutes\n")
+  expect run_plan([day([1, 1, 1, 1])], desk_json([two_hours()]), "--no-breaks 09:30-10:30 --csv")
+    == csv_with(1, "")
 }
 
 test "--no-breaks takes one span of two different half hours" with scenarios {

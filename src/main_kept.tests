@@ -69,6 +69,18 @@ test "shifts that can't be kept are refused before any day is printed" with scen
     == refused("kept: kept shifts come to 1, but --max-people is 0")
 }
 
+test "a blank kind is the first that fits, even if only a later one has room" with scenarios {
+  desk = desk_json([at_most(1, one_hour()), one_hour()])
+  expect run_plan([day([1, 1])], desk, kept: "start,length,people\n09:00,1:00,2\n")
+    == refused("kept: kept shifts of kind 1 come to 2, but its max_people is 1")
+}
+
+test "a given break is refused if it runs one minute into --no-breaks" with scenarios {
+  kept = "start,length,breaks\n09:00,2:00,09:30-10:00\n09:00,2:00,09:31-10:01\n"
+  expect run_plan([day([1, 1, 1, 1])], desk_json([two_hours()]), "--no-breaks 10:00-10:30", kept)
+    == refused("kept: line 3: the break at 09:31-10:01 overlaps --no-breaks 10:00-10:30")
+}
+
 test "a kept shift's blank break misses --no-breaks, or the shift is refused" with scenarios {
   days = [day([0, 0, 0, 0, 2, 2, 0])]
   desk = desk_json([rule(180, [(30, 30, 75)])])

@@ -1,8 +1,8 @@
 // The whole command: covering the phones, with enough people and with too few.
 import server/scenarios
 import ./command {
-  at_most, day, desk_json, lines_starting, one_hour, report_with, run_plan, small_day, small_desk,
-  small_shift, two_hours,
+  at_most, csv_with, day, desk_json, lines_starting, one_hour, report_with, run_plan, small_day,
+  small_desk, small_shift, two_hours,
 }
 import ./desk { ShiftRule }
 import ./samples { rule }
@@ -31,6 +31,11 @@ test "one person is enough if she meets the target exactly" with scenarios {
   expect run_plan([day([8.0, 8.1])], low) == report_with(0, tie_report)
   lowest = desk_json([rule(30, [])], ticket_seconds: 720, percent: 1.0, within_seconds: 0)
   expect run_plan([day([9.9])], lowest) == report_with(0, lowest_target_report)
+}
+
+test "a shift may start off the half hour, to end at closing time" with scenarios {
+  expect run_plan([day([1, 1, 1, 1, 1])], desk_json([rule(75, [])]), "--csv")
+    == csv_with(0, ",09:00,1:15,1,,\n,10:15,1:15,1,,\n")
 }
 
 test "a day that no shift fits is shown as understaffed, and exits with 1" with scenarios {

@@ -1,7 +1,12 @@
 // The whole command: the backlog, its limit, and carrying it from day to day.
 import server/scenarios
-import ./command { at_most, day, desk_json, lines_starting, run_plan, small_day, small_desk }
+import ./command {
+  at_most, csv_with, day, desk_json, lines_starting, one_hour, report_with, run_plan, small_day,
+  small_desk,
+}
 import ./samples { rule }
+
+const unfinished_ticket_report: [u8] = embed "../test/unfinished_ticket_report.txt"
 
 // One person works for half an hour, and a ticket takes 45 minutes.
 fn long_tickets() -> Text { desk_json([at_most(1, rule(30, []))], ticket_seconds: 2700) }
@@ -13,6 +18,12 @@ test "--max-backlog adds shifts, but the phones come first" with scenarios {
   limited = run_plan([small_day()], small_desk(), "--max-backlog 1 --max-people 4")
   expect limited.exit_code == 1 and limited.stdout.contains("Understaffed: never")
   expect limited.stdout.contains("= 4 carried forward, which is 3 over the limit\n")
+}
+
+test "--max-backlog adds a shift once the tickets have arrived" with scenarios {
+  days = [day([1, 1, 0, 0], [0, 0, 8, 0])]
+  expect run_plan(days, desk_json([one_hour()]), "--max-backlog 2 --csv")
+    == csv_with(0, ",09:00,1:00,1,,\n,10:00,1:00,1,,10:00-11:00\n")
 }
 
 test "the backlog starts at --backlog, and is carried from day to day" with scenarios {
@@ -31,6 +42,12 @@ test "a ticket takes the desk's time, and unfinished work goes on the next day" 
     "Tickets: 2 waiting + 0 arrived - 1 completed = 1 carried forward, which is 1 over the limit",
     "Tickets: 1 waiting + 0 arrived - 1 completed = 0 carried forward",
   ]
+}
+
+test "a ticket is finished in two days' quiet half hours" with scenarios {
+  days = [day([1, 0], [1, 0], name: "Mon"), day([0, 1], name: "Tue")]
+  expect run_plan(days, desk_json([one_hour()], ticket_seconds: 2700), "--backlog 1")
+    == report_with(0, unfinished_ticket_report)
 }
 
 test "each day's whole report is printed, with a blank line between" with scenarios {
