@@ -50,6 +50,7 @@ fn in_order(kept: [Kept], draft: Draft, grid: Grid) -> List<Shift> {
   chosen
 }
 
+// The day's draft, whichever limits it has.
 fn choose_draft(problem: Problem) -> Draft {
   // A limit on the backlog never leaves the phones shorter than they'd be without it.
   claim if choose_for_phones(problem.without_backlog_limit()) returns unlimited {
@@ -73,7 +74,7 @@ pub proof fn kept_limits_do_no_harm(problem: Problem) {
   }
 }
 
-// For a problem that has no limit on the backlog.
+// The day's draft if there's no limit on the backlog, so that only the phones need shifts.
 fn choose_for_phones(problem: Problem) -> Draft { choose_among_limits(problem, local_search) }
 
 // A limit on people changes the search's path, and can lead it away from a plan that keeps the
@@ -109,7 +110,8 @@ fn better_within_limits(problem: Problem, take best: Draft, take other: Draft) -
   if other.keeps_limits(problem) { better(problem, best, other) } else { best }
 }
 
-// For a problem that has a limit on the backlog.
+// Under a limit on the backlog, chooses between a draft that's searched for with that limit, and
+// one that begins with the phones alone.
 fn choose_phones_first(problem: Problem) -> Draft {
   claim if choose_for_phones(problem.without_backlog_limit()) returns unlimited {
     result.shortage(problem) <= unlimited.shortage(problem)

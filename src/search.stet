@@ -207,7 +207,7 @@ fn Measure.value(self, worth: Int, length: Int) -> F64 {
 
 // Hours rank before people, so only one round in twenty usually goes by the person. That's enough
 // to trade some short shifts for long ones, and without it, plans tend to have a few more people.
-// Once people have run out, neither measure is favored.
+// If the demand is met with nobody to spare, neither measure is favored.
 const per_person_chance = 0.05
 const per_person_chance_if_scarce = 0.5
 
