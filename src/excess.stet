@@ -13,12 +13,13 @@ pub fn Excess.new(problem: Problem, working: [Size]) -> Excess {
   demand = problem.demand
   limit = demand.limits.backlog else return Excess { seconds: 0, first_slot: working.size }
   slots_per_period = period_minutes / problem.grid.slot_minutes
+  slot_seconds = problem.grid.slot_minutes * 60
   var left = demand.opening.seconds_to_clear(0), first_slot = 0
   for period, arrived in demand.arrivals {
     end = (period + 1) * slots_per_period
     var spare = 0
     for slot in end - slots_per_period..end { spare += max(working[slot] - problem.need[slot], 0) }
-    left += arrived * demand.opening.handle_seconds - spare * problem.grid.slot_minutes * 60
+    left += arrived * demand.opening.handle_seconds - spare * slot_seconds
     if has_enough_time(left, problem.grid) { (left, first_slot) = (0, end) }
   }
 
@@ -35,5 +36,6 @@ pub fn Excess.is_helped_at(self, slot: Size) -> Bool { @seconds > 0 and slot >= 
 // rush keeps some kind from staying until closing, and the shift would then be left with nothing to
 // do. Stopping at 0 on every day would be sound too, but would change which plans are chosen.
 fn has_enough_time(seconds_left: Int, grid: Grid) -> Bool {
-  if grid.all_reach_closing { seconds_left < 0 } else { seconds_left <= 0 }
+  // One comparison keeps a hot loop quick.
+  seconds_left <= if grid.all_reach_closing { -1 } else { 0 }
 }
